@@ -1,0 +1,24 @@
+# Notes
+
+## Open questions about the spec
+
+- **Is a promise a floor?** "Five times the exposure" is read as "at least five times", in every
+  category. Giving more doesn't break it. An exact multiple is almost never possible.
+- **What is a slot reserved for?** It's taken to be for one or more tiers, whose ads compete for it
+  by weight. Those ads compete for the open slots too.
+- **What if those tiers have no ad left?** The slot is opened to all the other ads, and doesn't stay
+  empty. So every page of a category fills the same number of slots.
+- **Are reserved slots drawn first?** Only if they're listed first. Slots are drawn in the order of
+  the file.
+- **Which weights are best, if several sets keep the promises?** The set that's nearest to today's.
+
+## Rules that must always hold
+
+1. No ad fills two slots on one page, so no ad's chance is above 100%.
+2. The chances of a category's ads add up to exactly the number of filled slots.
+3. Ads in the same tier and category get equal chances.
+4. The chances are exactly those of drawing ads by weight, one after another.
+5. A promise is never called kept when buyers get less than it says, however slightly, or are never
+   seen at all.
+6. Proposed weights are in the range that I asked for, and keep every promise when checked exactly.
+7. If I'm told that no weights in the range will do, none will.
