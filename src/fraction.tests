@@ -1,0 +1,23 @@
+expect Fraction(4, 6).exact_text() == "2/3"
+expect Fraction(6, 3).exact_text() == "2"
+expect Fraction(0, 7).exact_text() == "0"
+expect Fraction(2, 3).times(Fraction(9, 4)).exact_text() == "3/2"
+expect Fraction(2, 3).divided_by(Fraction(4, 9))?.exact_text() == "3/2"
+expect Fraction(2, 3).divided_by(Fraction(0, 1)) is none
+
+test "decimals are rounded down, and only zero reads as zero" {
+  expect Fraction(2, 3).decimal_text() == "0.6666"
+  expect Fraction(299_999_999, 100_000_000).decimal_text() == "2.9999"
+  expect Fraction(100, 1).decimal_text() == "100.0000"
+  expect Fraction(1, 10_000).decimal_text() == "0.0001"
+  expect Fraction(1, 10_001).decimal_text() == "<0.0001"
+  expect Fraction(0, 5).decimal_text() == "0.0000"
+}
+
+test "comparing goes by value, however close two fractions are" {
+  expect Fraction(1, 2).is_at_least(Fraction(2, 4)) and Fraction(2, 4).is_at_least(Fraction(1, 2))
+
+  huge = Int.max_value()
+  expect Fraction(huge - 1, huge).is_at_least(Fraction(huge - 2, huge - 1))
+  expect not Fraction(huge - 2, huge - 1).is_at_least(Fraction(huge - 1, huge))
+}
