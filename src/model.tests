@@ -1,0 +1,87 @@
+// A slow and obvious version of the spec, for the tests to compare with. It follows every single ad
+// through every possible page, and shares no arithmetic or rule with the program.
+import big { Integer }
+import ./site { AdCount, Slot, Visibility, Weight }
+
+// A fraction in lowest terms.
+pub data Ratio { top: Integer, bottom: Integer }
+
+pub fn ratio(top: Int, bottom: Int) -> Ratio {
+  reduced(Integer.from_int(top), Integer.from_int(bottom))
+}
+
+fn reduced(top: Integer, bottom: Integer) -> Ratio {
+  common = top.magnitude.gcd(bottom.magnitude).to_integer()
+  Ratio {
+    top: top.div_rounded(common, :down) else panic("the bottom isn't zero"),
+    bottom: bottom.div_rounded(common, :down) else panic("the bottom isn't zero"),
+  }
+}
+
+pub fn Ratio.plus(self, other: Ratio) -> Ratio {
+  reduced(@top.mul(other.bottom).add(other.top.mul(@bottom)), @bottom.mul(other.bottom))
+}
+
+pub fn Ratio.times(self, other: Ratio) -> Ratio {
+  reduced(@top.mul(other.top), @bottom.mul(other.bottom))
+}
+
+pub fn Ratio.text(self) -> Text {
+  if @bottom.to_int() == 1 { "{@top}" } else { "{@top}/{@bottom}" }
+}
+
+pub data Ad { tier: Size, weight: Int, appearance: Ratio, exposure: Ratio }
+
+fn draw(edit ads: List<Ad>, slots: [Slot], page: List<Int>, chance: Ratio) {
+  slot = slots.get(page.size) else return
+  unused = List.filled_by(ads.size, id => id).filter(id => not page.has(id))
+  entitled = unused.filter(id => slot.reserved_for.has(ads[id].tier))
+  pool = if entitled.is_empty() { unused } else { entitled }
+  pool_weight = pool.sum(id => ads[id].weight)
+  for id in pool {
+    drawn = chance.times(ratio(ads[id].weight, pool_weight))
+    seen = drawn.times(ratio(slot.visibility.units, 1_000_000_000_000_000_000))
+    ads[id].appearance = ads[id].appearance.plus(drawn)
+    ads[id].exposure = ads[id].exposure.plus(seen)
+    draw(edit ads, slots, page + [id], drawn)
+  }
+}
+
+pub fn every_ad(slots: [Slot], counts: [AdCount], weights: [Weight]) -> List<Ad> {
+  var ads = List<Ad>()
+  for tier, count in counts {
+    for _ in 0..count {
+      ads.push(Ad { tier, weight: weights[tier], appearance: ratio(0, 1), exposure: ratio(0, 1) })
+    }
+  }
+
+  draw(edit ads, slots, [], ratio(1, 1))
+  ads
+}
+
+// The rest are generated inputs that are small enough for the model. There are three tiers.
+
+pub type FewAds = Int where 0 <= it <= 2
+pub type SmallWeight = Int where 1 <= it <= 6
+
+pub table Sight | visibility: Visibility {
+  full          | 1
+  most          | 0.85
+  third         | 0.333333333333333333
+  hidden        | 0
+}
+
+pub table Reservation | tiers: List<Size> {
+  open                | []
+  first               | [0]
+  last                | [2]
+  last_two            | [1, 2]
+}
+
+pub type SmallStrip = List<(Sight, Reservation)> where it.size <= 4
+
+pub fn slots_of(strip: SmallStrip) -> List<Slot> {
+  strip.map(((sight, reservation)) => {
+    Slot { visibility: sight.visibility, reserved_for: reservation.tiers }
+  })
+}
