@@ -1,7 +1,7 @@
 // A slow and obvious version of the spec, for the tests to compare with. It follows every single ad
 // through every possible page, and shares no arithmetic or rule with the program.
 import big { Integer }
-import ./site { AdCount, Slot, Visibility, Weight }
+import ./site { AdCount, Category, Multiple, Promise, Site, Slot, Visibility, Weight }
 
 // A fraction in lowest terms.
 pub data Ratio { top: Integer, bottom: Integer }
@@ -59,6 +59,22 @@ pub fn every_ad(slots: [Slot], counts: [AdCount], weights: [Weight]) -> List<Ad>
   ads
 }
 
+// Compares every buyer's ad with every ad of the other tier.
+pub fn keeps_promises(site: Site, category: Category, weights: [Weight]) -> Bool {
+  ads = every_ad(site.slots, category.ads, weights)
+  for promise in site.promises {
+    for buyer in ads.filter(ad => ad.tier == promise.tier) {
+      for other in ads.filter(ad => ad.tier == promise.versus) {
+        owed = other.exposure.times(ratio(promise.times.units, 1_000_000_000))
+        surplus = buyer.exposure.plus(owed.times(ratio(-1, 1)))
+        if buyer.exposure.top.is_zero() or surplus.top.negative { return false }
+      }
+    }
+  }
+
+  true
+}
+
 // The rest are generated inputs that are small enough for the model. There are three tiers.
 
 pub type FewAds = Int where 0 <= it <= 2
@@ -84,4 +100,36 @@ pub fn slots_of(strip: SmallStrip) -> List<Slot> {
   strip.map(((sight, reservation)) => {
     Slot { visibility: sight.visibility, reserved_for: reservation.tiers }
   })
+}
+
+pub table Offer  | tier: Size | times: Multiple | versus: Size {
+  no_worse       | 1          | 1               | 0
+  a_little_more  | 1          | 1.25            | 0
+  double         | 2          | 2               | 0
+  half_again     | 2          | 1.5             | 1
+  not_starved    | 0          | 0.4             | 2
+}
+
+pub type FewOffers = List<Offer> where it.size <= 3
+pub type FewCategories = List<[FewAds; 3]> where it.size <= 2
+
+pub data SmallSite {
+  strip: SmallStrip,
+  weights: [SmallWeight; 3],
+  offers: FewOffers,
+  categories: FewCategories,
+}
+
+pub fn SmallSite.site(self) -> Site {
+  Site {
+    tiers: ["basic", "silver", "gold"],
+    weights: @weights.map(weight => weight),
+    promises: @offers.map(offer => {
+      Promise { tier: offer.tier, times: offer.times, versus: offer.versus }
+    }),
+    slots: slots_of(@strip),
+    categories: List.filled_by(@categories.size, at => {
+      Category { name: "category {at}", ads: @categories[at].map(count => count) }
+    }),
+  }
 }

@@ -10,3 +10,19 @@ pub const full_visibility: Visibility = 1
 
 // A slot that's reserved for no tier is open to all.
 pub data Slot { visibility: Visibility, reserved_for: List<Size> = [] }
+
+pub type Multiple = Decimal(9) where it > 0
+pub const once: Multiple = 1
+
+// In every category, an ad of `tier` gets at least `times` the exposure of an ad of `versus`.
+pub data Promise { tier: Size, times: Multiple, versus: Size }
+
+pub data Category { name: Text, ads: List<AdCount> }
+
+pub data Site {
+  tiers: List<Text>,
+  weights: List<Weight>,  // the ones that are in use today
+  promises: List<Promise>,
+  slots: List<Slot>,
+  categories: List<Category>,
+}
