@@ -1,0 +1,85 @@
+// Reads a site from its JSON file, where tiers go by name.
+import json { Json }
+import ./site { AdCount, Category, Multiple, Promise, Site, Slot, Visibility, Weight }
+
+// What's wrong with the file, and where.
+pub data Invalid { message: Text }
+
+type Name = Text where not it.is_blank(), "can't be blank"
+
+data TierEntry { name: Name, weight: Weight }
+data PromiseEntry { tier: Text, times: Multiple, versus: Text }
+data SlotEntry { visibility: Visibility = 1, reserved_for: List<Text>? }
+data CategoryEntry { name: Name, ads: Map<Text, AdCount> }
+
+data SiteFile is Json {
+  tiers: List<TierEntry>,
+  promises: List<PromiseEntry> = [],
+  slots: List<SlotEntry>,
+  categories: List<CategoryEntry>,
+}
+
+fn invalid(place: Str, reason: Str) -> Invalid {
+  Invalid { message: "{json.quote(place)}: {reason}" }
+}
+
+fn check_names_differ(list: Str, names: [Text]) {
+  var seen = Set<Text>()
+  for at, name in names {
+    if seen.has(name) {
+      fail invalid("{list}[{at}].name", "{json.quote(name)} is listed twice")
+    }
+
+    seen.add(name)
+  }
+}
+
+fn find_tier(tiers: [Text], name: Text, place: Str) -> Size {
+  tiers.find(name) else fail invalid(place, "there's no tier named {json.quote(name)}")
+}
+
+fn read_promise(entry: PromiseEntry, tiers: [Text], place: Str) -> Promise {
+  tier = find_tier(tiers, entry.tier, "{place}.tier")
+  versus = find_tier(tiers, entry.versus, "{place}.versus")
+  if tier == versus { fail invalid(place, "compares a tier with itself") }
+  Promise { tier, times: entry.times, versus }
+}
+
+fn read_slot(entry: SlotEntry, tiers: [Text], place: Str) -> Slot {
+  names = entry.reserved_for else return Slot { visibility: entry.visibility }
+
+  // An empty list could mean a slot for nobody as well as one for everybody.
+  if names.is_empty() {
+    fail invalid(place, "reserved_for has to name a tier, or be left out")
+  }
+
+  Slot {
+    visibility: entry.visibility,
+    reserved_for: names.map(name => find_tier(tiers, name, "{place}.reserved_for")),
+  }
+}
+
+fn read_category(entry: CategoryEntry, tiers: [Text], place: Str) -> Category {
+  var ads = List<AdCount>.filled(tiers.size, 0)
+  for name, count in entry.ads { ads[find_tier(tiers, name, "{place}.ads")] = count }
+  Category { name: entry.name, ads }
+}
+
+pub fn parse(source: [u8]) -> Site {
+  file = json.decode_strict<SiteFile>(source) catch e { fail Invalid { message: "{e}" } }
+  tiers: List<Text> = file.tiers.map(tier => tier.name)
+  check_names_differ("tiers", tiers)
+  check_names_differ("categories", file.categories.map(category => category.name))
+
+  Site {
+    tiers,
+    weights: file.tiers.map(tier => tier.weight),
+    promises: List.filled_by(file.promises.size, at => {
+      read_promise(file.promises[at], tiers, "promises[{at}]")
+    }),
+    slots: List.filled_by(file.slots.size, at => read_slot(file.slots[at], tiers, "slots[{at}]")),
+    categories: List.filled_by(file.categories.size, at => {
+      read_category(file.categories[at], tiers, "categories[{at}]")
+    }),
+  }
+}

@@ -1,0 +1,65 @@
+const sample = concat([
+  `{"tiers": [{"name": "basic", "weight": 1}, {"name": "gold", "weight": 5}],`,
+  ` "promises": [{"tier": "gold", "times": 2.5, "versus": "basic"}],`,
+  ` "slots": [{"reserved_for": ["gold"]}, {"visibility": 0.1}],`,
+  ` "categories": [{"name": "Autos", "ads": {"gold": 2, "basic": 40}},`,
+  `                {"name": "Teléfonos", "ads": {"gold": 7}}]}`,
+])
+
+test "reads every part of a site" {
+  expect parse(sample) == Site {
+    tiers: ["basic", "gold"],
+    weights: [1, 5],
+    promises: [Promise { tier: 1, times: 2.5, versus: 0 }],
+    slots: [Slot { visibility: 1, reserved_for: [1] }, Slot { visibility: 0.1 }],
+    categories: [
+      Category { name: "Autos", ads: [40, 2] },
+      Category { name: "Teléfonos", ads: [0, 7] },
+    ],
+  }
+}
+
+// Returns the complaint about the sample after this change to it.
+fn complaint(before: Str, after: Str) -> Text {
+  _ = parse(sample.replace(before, after)) catch e { return e.message }
+  "none"
+}
+
+test "names have to be known, and listed once" {
+  expect complaint(`"gold": 7`, `"oro": 7`) == `"categories[1].ads": there's no tier named "oro"`
+  expect complaint(`["gold"]`, `["oro"]`) == `"slots[0].reserved_for": there's no tier named "oro"`
+  expect complaint(`"tier": "gold"`, `"tier": "oro"`)
+    == `"promises[0].tier": there's no tier named "oro"`
+  expect complaint(`"versus": "basic"`, `"versus": "oro"`)
+    == `"promises[0].versus": there's no tier named "oro"`
+  expect complaint(`"versus": "basic"`, `"versus": "gold"`)
+    == `"promises[0]": compares a tier with itself`
+  expect complaint(`["gold"]`, "[]")
+    == `"slots[0]": reserved_for has to name a tier, or be left out`
+  expect complaint(`"name": "gold"`, `"name": "basic"`)
+    == `"tiers[1].name": "basic" is listed twice`
+  expect complaint("Teléfonos", "Autos") == `"categories[1].name": "Autos" is listed twice`
+  expect complaint("Autos", " ") == `"categories[0].name": can't be blank`
+}
+
+test "numbers have to be in range, and are never rounded" {
+  expect complaint(": 5", ": 0") == `"tiers[1].weight": must be at least 1`
+  expect complaint(": 5", ": 1.5") == `"tiers[1].weight": must be a whole number`
+  expect complaint("40", "-1") == `"categories[0].ads.*": must be at least 0`
+  expect complaint("2.5", "0") == `"promises[0].times": must be more than 0`
+  expect complaint("0.1", "1.1") == `"slots[1].visibility": must be 0 to 1`
+  expect complaint("0.1", "0.1234567890123456789")
+    == `"slots[1].visibility": must have at most 18 digits after the point`
+}
+
+test "a misspelled or repeated field is refused" {
+  expect complaint("visibility", "visible").contains("isn't allowed here")
+  expect complaint(`"gold": 7`, `"gold": 7, "gold": 8`) == `"categories[1].ads.*": appears twice`
+}
+
+test "damaged input is read or refused, and never panics" (position: u16, new_byte: u8?) {
+  var input = copy sample
+  at = Int(position) % input.size
+  if new_byte is some(byte) { input[at] = byte } else { input.truncate(at) }
+  _ = parse(input) catch _ { return }
+}
