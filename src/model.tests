@@ -102,12 +102,12 @@ pub fn slots_of(strip: SmallStrip) -> List<Slot> {
   })
 }
 
-pub table Offer  | tier: Size | times: Multiple | versus: Size {
-  no_worse       | 1          | 1               | 0
-  a_little_more  | 1          | 1.25            | 0
-  double         | 2          | 2               | 0
-  half_again     | 2          | 1.5             | 1
-  not_starved    | 0          | 0.4             | 2
+pub table Offer | tier: Size | times: Multiple | versus: Size {
+  no_worse      | 1          | 1               | 0
+  a_little_more | 1          | 1.25            | 0
+  double        | 2          | 2               | 0
+  half_again    | 2          | 1.5             | 1
+  not_starved   | 0          | 0.4             | 2
 }
 
 pub type FewOffers = List<Offer> where it.size <= 3
