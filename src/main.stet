@@ -3,7 +3,8 @@ import cli
 import io
 import system
 import ./report { Notation, Report }
-import ./site { Site }
+import ./search { Range }
+import ./site { Site, Weight }
 import ./site_file
 
 // Computes each classified ad's exact chance of being featured, and checks the promised multiples
@@ -11,14 +12,22 @@ import ./site_file
 data Options { command: Command }
 
 type Command =
-  | check(file: cli.FileOrDash, CheckOptions)  // show the chances, and list the broken promises
+  | check(file: cli.FileOrDash, CheckOptions)    // show the chances, and list the broken promises
+  | search(file: cli.FileOrDash, SearchOptions)  // find weights that keep every promise
 
 data CheckOptions {
   exact: Bool,  // show fractions in place of decimals
 }
 
+data SearchOptions {
+  min: Weight = 1,  // the lowest weight to try
+  max: Weight,      // the highest weight to try
+  exact: Bool,      // show fractions in place of decimals
+} where min <= max, "--min is above --max"
+
 Options is cli.Cli { command as "COMMAND" }
 CheckOptions is cli.Cli
+SearchOptions is cli.Cli
 
 const exit_kept: u8 = 0
 const exit_broken: u8 = 1
@@ -39,6 +48,10 @@ fn notation(is_exact: Bool) -> Notation {
 fn run(command: Command) -> Report {
   match command {
     :check(file, options) => report.check(read_site(file), notation(options.exact))
+    :search(file, options) => {
+      range = Range { low: options.min, high: options.max }
+      report.proposal(read_site(file), range, notation(options.exact))
+    }
   }
 }
 

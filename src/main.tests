@@ -81,6 +81,52 @@ test "a name can't send codes to the terminal" with scenarios {
   })
 }
 
+test "search proposes weights, and shows the check with them" with scenarios {
+  expected = """
+    The nearest weights from 1 to 9 that keep every promise:
+      tier   today  proposed
+      basic      1         1
+      gold       3         8
+
+    Pets: 2 of 2 slots filled
+      tier   weight  ads  appears  exposure
+      basic       1    2    23/45     11/36
+      gold        8    1    44/45       8/9
+      kept:   gold gets 32/11x the exposure of basic (2.9x promised)
+
+    Every promise is kept.
+
+    """
+  with_tool(() => {
+    expect run_command(
+      "search - --max 9 --exact",
+      input: pets.replace(`"times": 3`, `"times": 2.9`),
+    ) == CommandResult { stdout: expected }
+  })
+}
+
+test "search says when today's weights will do" with scenarios {
+  with_tool(() => {
+    result = run_command("search - --max 9", input: pets.replace(`"times": 3`, `"times": 2`))
+    expect result.exit_code == 0 and result.stdout.starts_with("Today's weights need no change.\n")
+  })
+}
+
+test "search exits with 1 if no weights in the range will do" with scenarios {
+  with_tool(() => {
+    expect run_command("search pets --min 2 --max 9")
+      == CommandResult { exit_code: 1, stdout: "No weights from 2 to 9 keep every promise.\n" }
+  })
+}
+
+test "search needs a range of positive weights" with scenarios {
+  with_tool(() => {
+    result =
+      run_command(each("search pets", "search pets --min 0 --max 5", "search pets --min 6 --max 5"))
+    expect result.exit_code == 2 and result.stdout == ""
+  })
+}
+
 test "bad input exits with 2" with scenarios {
   with_tool(() => {
     expect run_command("check x")

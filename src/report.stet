@@ -4,7 +4,8 @@ import unicode
 import ./fraction { Fraction }
 import ./promises
 import ./rotation { Chances }
-import ./site { Category, Promise, Site }
+import ./search { Range }
+import ./site { Category, Promise, Site, Weight }
 
 pub type Notation = decimals | fractions
 
@@ -22,7 +23,7 @@ fn Notation.multiple(self, multiple: Fraction) -> Text {
   }
 }
 
-// `is_kept` is false if the text lists a broken promise.
+// `is_kept` is false if a promise is broken, or if no weights could be found that keep them all.
 pub data Report { text: Text, is_kept: Bool }
 
 // Names come from a file, so they could hold a line break or a terminal's escape code.
@@ -96,4 +97,29 @@ pub fn check(site: Site, notation: Notation) -> Report {
   }
 
   Report { text: text + summary(broken, judged_count), is_kept: broken.is_empty() }
+}
+
+fn weights_table(site: Site, proposed: [Weight]) -> Text {
+  var rows: List<List<Text>> = [["tier", "today", "proposed"]]
+  for tier, name in site.tiers {
+    rows.push([name, "{site.weights[tier]}", "{proposed[tier]}"])
+  }
+
+  unicode.format_table(rows, [:left, :right, :right])
+}
+
+// Shows the weights that the search finds, and then the check of the site with those weights.
+pub fn proposal(site: Site, range: Range, notation: Notation) -> Report {
+  span = "from {range.low} to {range.high}"
+  weights = search.find_weights(site, range)
+    else return Report { text: "No weights {span} keep every promise.\n", is_kept: false }
+
+  heading = if weights == site.weights {
+    "Today's weights need no change.\n"
+  } else {
+    "The nearest weights {span} that keep every promise:\n{indented(weights_table(site, weights))}"
+  }
+
+  checked = check(Site { ..site, weights }, notation)
+  Report { text: "{heading}\n{checked.text}", is_kept: checked.is_kept }
 }

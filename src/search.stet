@@ -1,0 +1,57 @@
+// Looks for whole-number weights that keep every promise, working outward from today's.
+import ./promises
+import ./site { Site, Weight }
+
+// Every tier's weight is chosen from this range, which includes both ends.
+pub data Range { low: Weight, high: Weight } where low <= high
+
+type Search {
+  site: read Site,
+  range: Range,
+  start: List<Weight>,    // the set in the range that's nearest to today's
+  weights: List<Weight>,  // the set that's being tried
+}
+
+fn Search.is_solved(self) -> Bool {
+  @site.categories.all(category => promises.are_kept_in(@site, category, @weights))
+}
+
+// Tries each way to move the weights from `tier` on by `distance` in all, lowest weights first.
+// Stops at a set that keeps every promise, and returns whether there was one.
+fn Search.try_moves(edit self, tier: Size, distance: Int) -> Bool {
+  if tier == @start.size { return distance == 0 and @is_solved() }
+
+  down = min(distance, @start[tier] - @range.low)
+  up = min(distance, @range.high - @start[tier])
+  if tier == @start.size - 1 and distance > 0 {
+    // The last tier has to take up all the distance that's left.
+    return (down == distance and @try_move(tier, -down, distance))
+      or (up == distance and @try_move(tier, up, distance))
+  }
+
+  for change in -down..=up {
+    if @try_move(tier, change, distance) { return true }
+  }
+
+  false
+}
+
+fn Search.try_move(edit self, tier: Size, change: Int, distance: Int) -> Bool {
+  @weights[tier] = @start[tier] + change
+  @try_moves(tier + 1, distance - change.abs())
+}
+
+// Returns the weights that keep every promise with the least total change from today's. A tie goes
+// to the lower weight for the earlier tier. Returns none if no set in the range keeps them all.
+pub fn find_weights(site: Site, range: Range) -> List<Weight>? {
+  start: List<Weight> = site.weights.map(weight => weight.clamp(range.low, range.high))
+  farthest = start.sum(weight => i128(max(weight - range.low, range.high - weight)))
+
+  var search = Search { site, range, start, weights: start }, distance = 0
+  while distance <= farthest {
+    if search.try_moves(0, distance) { return search.weights }
+    distance += 1
+  }
+
+  none
+}
