@@ -1,4 +1,5 @@
 // Looks for whole-number weights that keep every promise, working outward from today's.
+import ./estimate { Estimator }
 import ./promises
 import ./site { Site, Weight }
 
@@ -8,11 +9,18 @@ pub data Range { low: Weight, high: Weight } where low <= high
 type Search {
   site: read Site,
   range: Range,
-  start: List<Weight>,    // the set in the range that's nearest to today's
-  weights: List<Weight>,  // the set that's being tried
+  start: List<Weight>,          // the set in the range that's nearest to today's
+  weights: List<Weight>,        // the set that's being tried
+  estimators: List<Estimator>,  // one for each category, in any order
 }
 
-fn Search.is_solved(self) -> Bool {
+fn Search.is_solved(edit self) -> Bool {
+  if @estimators.find_where(each => each.rules_out(@site.promises, @weights)) is some(at) {
+    // The category that ruled out these weights will most likely rule out the next ones too.
+    @estimators[..=at].rotate_right(1)
+    return false
+  }
+
   @site.categories.all(category => promises.are_kept_in(@site, category, @weights))
 }
 
@@ -46,8 +54,9 @@ fn Search.try_move(edit self, tier: Size, change: Int, distance: Int) -> Bool {
 pub fn find_weights(site: Site, range: Range) -> List<Weight>? {
   start: List<Weight> = site.weights.map(weight => weight.clamp(range.low, range.high))
   farthest = start.sum(weight => i128(max(weight - range.low, range.high - weight)))
+  estimators = site.categories.map(category => Estimator(site.slots, category.ads))
 
-  var search = Search { site, range, start, weights: start }, distance = 0
+  var search = Search { site, range, start, weights: start, estimators }, distance = 0
   while distance <= farthest {
     if search.try_moves(0, distance) { return search.weights }
     distance += 1
