@@ -112,10 +112,43 @@ test "search says when today's weights will do" with scenarios {
   })
 }
 
-test "search exits with 1 if no weights in the range will do" with scenarios {
+test "if no weights will do, search names the categories that stand in the way" with scenarios {
+  expected = """
+    No weights from 2 to 9 keep every promise.
+    These categories can't be satisfied even alone:
+      Pets
+
+    """
+  input = pets.replace(
+    `{"name": "Pets"`,
+    `{"name": "Cars", "ads": {"basic": 90, "gold": 4}}, {"name": "Pets"`,
+  )
   with_tool(() => {
-    expect run_command("search pets --min 2 --max 9")
-      == CommandResult { exit_code: 1, stdout: "No weights from 2 to 9 keep every promise.\n" }
+    expect run_command("search - --min 2 --max 9", input: input)
+      == CommandResult { exit_code: 1, stdout: expected }
+  })
+}
+
+test "search says when the categories only conflict with each other" with scenarios {
+  // Each category has two of the tiers, and each tier has to beat the next, in a circle.
+  input = concat([
+    `{"tiers": [{"name": "a", "weight": 1}, {"name": "b", "weight": 1}, {"name": "c", "weight": 1}],`,
+    ` "promises": [{"tier": "a", "times": 2, "versus": "b"},`,
+    `              {"tier": "b", "times": 2, "versus": "c"},`,
+    `              {"tier": "c", "times": 2, "versus": "a"}],`,
+    ` "slots": [{}],`,
+    ` "categories": [{"name": "x", "ads": {"a": 1, "b": 1}},`,
+    `                {"name": "y", "ads": {"b": 1, "c": 1}},`,
+    `                {"name": "z", "ads": {"c": 1, "a": 1}}]}`,
+  ])
+  expected = """
+    No weights from 1 to 9 keep every promise.
+    Each category could be satisfied alone, but they need different weights.
+
+    """
+  with_tool(() => {
+    expect run_command("search - --max 9", input: input)
+      == CommandResult { exit_code: 1, stdout: expected }
   })
 }
 

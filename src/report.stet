@@ -108,16 +108,28 @@ fn weights_table(site: Site, proposed: [Weight]) -> Text {
   unicode.format_table(rows, [:left, :right, :right])
 }
 
+fn span(range: Range) -> Text { "from {range.low} to {range.high}" }
+
+fn no_weights(site: Site, range: Range) -> Text {
+  hopeless = search.hopeless_categories(site, range)
+  reason = if hopeless.is_empty() {
+    "Each category could be satisfied alone, but they need different weights.\n"
+  } else {
+    "These categories can't be satisfied even alone:\n{indented(hopeless.map(shown).join("\n"))}"
+  }
+
+  "No weights {span(range)} keep every promise.\n{reason}"
+}
+
 // Shows the weights that the search finds, and then the check of the site with those weights.
 pub fn proposal(site: Site, range: Range, notation: Notation) -> Report {
-  span = "from {range.low} to {range.high}"
   weights = search.find_weights(site, range)
-    else return Report { text: "No weights {span} keep every promise.\n", is_kept: false }
+    else return Report { text: no_weights(site, range), is_kept: false }
 
   heading = if weights == site.weights {
     "Today's weights need no change.\n"
   } else {
-    "The nearest weights {span} that keep every promise:\n{indented(weights_table(site, weights))}"
+    "The nearest weights {span(range)} that keep every promise:\n{indented(weights_table(site, weights))}"
   }
 
   checked = check(Site { ..site, weights }, notation)

@@ -1,4 +1,5 @@
 // Looks for whole-number weights that keep every promise, working outward from today's.
+import parallel
 import ./estimate { Estimator }
 import ./promises
 import ./site { Site, Weight }
@@ -63,4 +64,15 @@ pub fn find_weights(site: Site, range: Range) -> List<Weight>? {
   }
 
   none
+}
+
+// Returns the names of the categories whose promises no weights in the range keep, even if all the
+// other categories are ignored.
+pub fn hopeless_categories(site: Site, range: Range) -> List<Text> {
+  names = parallel.map(site.categories, category => {
+    alone = Site { ..site, categories: [category] }
+    if find_weights(alone, range) is none { some(copy category.name) } else { none }
+  })
+
+  names.filter_map(name => name)
 }
