@@ -14,24 +14,56 @@ pub data Chances { appearance: Fraction, exposure: Fraction }
 // The chance of each way that a page may stand, by the ads that each tier has left.
 type States = Map<List<AdCount>, Nat>
 
+spec fn sum_of(numbers: [Nat]) -> Int { numbers.sum(number => number.value()) }
+
+spec fn total_chance(states: [MapEntry<List<AdCount>, Nat>]) -> Int {
+  states.sum(state => state.value.value())
+}
+
+// How many ads of a tier aren't on the page yet, on average.
+spec fn average_left(states: [MapEntry<List<AdCount>, Nat>], tier: Int) -> Int {
+  claim result >= 0
+
+  states.sum(state => state.value.value() * (state.key.get(tier) else 0))
+}
+
 // The slots that have been drawn so far. Every number here is over `whole`.
 type Strip {
+  ads: List<AdCount>,
+  filled: Int,
   whole: Nat,
   states: States,
   wins: List<Nat>,   // how many slots each tier fills, on average
   views: List<Nat>,  // the same, with each slot counted by the units of its visibility
 }
+  claim @wins.size == @ads.size and @views.size == @ads.size
+  claim total_chance(@states.entry_list()) == @whole.value()
+  claim sum_of(@wins) == @whole.value() * @filled
+
+  // Each ad is either in one slot or still left.
+  claim every tier in 0..@ads.size {
+    @wins[tier].value() + average_left(@states.entry_list(), tier) == @whole.value() * @ads[tier]
+  }
 
 // Returns how many slots each page fills. The rest stay empty, since the ads have run out.
 pub fn filled_slots(slots: [Slot], ads: [AdCount]) -> Size {
+  claim result == min(slots.size, ads.sum())
+
   var filled = 0
-  for count in ads { filled += min(count, slots.size - filled) }
+  for at, count in ads {
+    invariant filled == min(slots.size, ads[..at].sum())
+
+    filled += min(count, slots.size - filled)
+  }
+
   filled
 }
 
 // Returns how many ads of each tier compete for a slot. A reserved slot is opened to all once its
 // tiers have no ad left.
 pub fn contenders(slot: Slot, left: [AdCount]) -> List<AdCount> {
+  claim result.size == left.size and every tier in 0..left.size { result[tier] <= left[tier] }
+
   reserved = List<AdCount>.filled_by(left.size, tier => {
     if slot.reserved_for.has(tier) { left[tier] } else { 0 }
   })
@@ -39,15 +71,30 @@ pub fn contenders(slot: Slot, left: [AdCount]) -> List<AdCount> {
   if reserved.any(count => count > 0) { reserved } else { left }
 }
 
+spec fn is_only_for_ads_left(held: [Nat], left: [AdCount]) -> Bool {
+  held.size == left.size and every tier in 0..left.size {
+    if left[tier] == 0 { held[tier].value() == 0 }
+  }
+}
+
 // Returns each tier's tickets in the draw for a slot. An ad holds as many as its weight.
 fn tickets(slot: Slot, left: [AdCount], weights: [Weight]) -> List<Nat> {
+  claim is_only_for_ads_left(result, left)
+
   counts = contenders(slot, left)
   List.filled_by(counts.size, tier => nat(counts[tier]).mul(nat(weights[tier])))
 }
 
 fn total(numbers: [Nat]) -> Nat {
+  claim result.value() == sum_of(numbers)
+
   var sum = Nat.zero()
-  for number in numbers { sum = sum.add(number) }
+  for at, number in numbers {
+    invariant sum.value() == sum_of(numbers[..at])
+
+    sum = sum.add(number)
+  }
+
   sum
 }
 
@@ -65,6 +112,8 @@ fn splitting_factor(states: States, slot: Slot, weights: [Weight]) -> Nat {
 }
 
 fn exact_quotient(dividend: Nat, divisor: Nat) -> Nat {
+  claim result.value() * divisor.value() == dividend.value()
+
   division = dividend.div_rem(divisor) else panic("a slot is only drawn while ads are left")
   if not division.remainder.is_zero() { panic("the splitting factor leaves no remainder") }
   division.quotient
@@ -73,48 +122,128 @@ fn exact_quotient(dividend: Nat, divisor: Nat) -> Nat {
 // One slot's result: the states that follow it, and each tier's chance of winning it.
 type Draw { states: States, wins: List<Nat> }
 
+// How many ads of a tier are in this slot or left after it, on average.
+spec fn Draw.accounted(self, tier: Int) -> Int {
+  (@wins.get(tier)?.value() else 0) + average_left(@states.entry_list(), tier)
+}
+
+// Says that `after` is `before` with `chance` more of the pages that had these ads left.
+spec fn adds_pages(before: Draw, after: Draw, left: [AdCount], chance: Int) -> Bool {
+  after.wins.size == before.wins.size
+    and total_chance(after.states.entry_list()) == total_chance(before.states.entry_list()) + chance
+    and sum_of(after.wins) == sum_of(before.wins) + chance
+    and every tier in 0..after.wins.size {
+      after.accounted(tier) == before.accounted(tier) + chance * (left.get(tier) else 0)
+    }
+}
+
+// Gives the slot to one of a tier's ads, which can't be drawn again.
+fn Draw.add_win(edit self, left: [AdCount], winner: Size, chance: Nat) {
+  proved require winner < left.size and left[winner] > 0
+  claim adds_pages(old self, self, left, chance.value())
+
+  @wins[winner] = @wins[winner].add(chance)
+
+  var after = copy left
+  after[winner] -= 1
+  reached = if @states.get(after) is some(earlier) { earlier.add(chance) } else { chance }
+  spec before = @states.entry_list()
+  @states[after] = reached
+  prove every tier in 0..@wins.size {
+    average_left(@states.entry_list(), tier)
+      == average_left(before, tier) + chance.value() * (after.get(tier) else 0)
+  } by {
+    map_sum_with(
+      before,
+      after,
+      reached,
+      state => state.value.value() * (state.key.get(tier) else 0),
+    )
+  }
+}
+
 // Shares out a state's chance among the tiers that may win the slot from there.
 fn Draw.add_state(edit self, left: [AdCount], chance: Nat, held: [Nat]) {
+  proved require is_only_for_ads_left(held, left)
+  claim adds_pages(old self, self, left, chance.value())
+
   per_ticket = exact_quotient(chance, total(held))
   for tier, count in held {
-    if count.is_zero() { continue }
+    invariant adds_pages(old self, self, left, per_ticket.value() * sum_of(held[..tier]))
 
-    share = per_ticket.mul(count)
-    @wins[tier] = @wins[tier].add(share)
-
-    var after = copy left
-    after[tier] -= 1
-    edit reached = @states.get_or_insert(after, Nat.zero())
-    reached = reached.add(share)
+    if not count.is_zero() { @add_win(left, tier, per_ticket.mul(count)) }
   }
+}
+
+// Draws one slot from every state, whose chances are first multiplied by `factor`.
+fn Draw.new(states: States, factor: Nat, slot: Slot, weights: [Weight]) -> Draw {
+  claim result.wins.size == weights.size
+  claim total_chance(result.states.entry_list())
+    == factor.value() * total_chance(states.entry_list())
+  claim sum_of(result.wins) == factor.value() * total_chance(states.entry_list())
+  claim every tier in 0..weights.size {
+    result.accounted(tier) == factor.value() * average_left(states.entry_list(), tier)
+  }
+
+  var draw = Draw { states: Map(), wins: List.filled(weights.size, Nat.zero()) }
+  for at in 0..states.size {
+    invariant draw.wins.size == weights.size
+    invariant total_chance(draw.states.entry_list())
+      == factor.value() * total_chance(states.entry_list()[..at])
+    invariant sum_of(draw.wins) == factor.value() * total_chance(states.entry_list()[..at])
+    invariant every tier in 0..weights.size {
+      draw.accounted(tier) == factor.value() * average_left(states.entry_list()[..at], tier)
+    }
+
+    left = states.key_at(at)
+    draw.add_state(left, states.value_at(at).mul(factor), tickets(slot, left, weights))
+  }
+
+  draw
 }
 
 fn Strip.new(ads: [AdCount]) -> Strip {
   var states = States()
   states[copy ads] = nat(1)
   zeros = List.filled(ads.size, Nat.zero())
-  Strip { whole: nat(1), states, wins: zeros, views: zeros }
+  Strip { ads, filled: 0, whole: nat(1), states, wins: zeros, views: zeros }
+}
+
+// Returns `earlier * factor + latest * scale`, item by item.
+fn combined(earlier: [Nat], factor: Nat, latest: [Nat], scale: Int) -> List<Nat> {
+  require earlier.size == latest.size, scale >= 0
+  claim result.size == earlier.size
+  claim every at in 0..result.size {
+    result[at].value() == earlier[at].value() * factor.value() + latest[at].value() * scale
+  }
+
+  claim sum_of(result) == sum_of(earlier) * factor.value() + sum_of(latest) * scale
+
+  var sums = List<Nat>()
+  for at in 0..earlier.size {
+    invariant sum_of(sums) == sum_of(earlier[..at]) * factor.value() + sum_of(latest[..at]) * scale
+
+    sums.push(earlier[at].mul(factor).add(latest[at].mul(nat(scale))))
+  }
+
+  sums
 }
 
 fn Strip.fill(edit self, slot: Slot, weights: [Weight]) {
+  claim @filled == old @filled + 1 and @ads == old @ads
+
   factor = splitting_factor(@states, slot, weights)
-  var draw = Draw { states: Map(), wins: List.filled(weights.size, Nat.zero()) }
-  for left, chance in @states {
-    draw.add_state(left, chance.mul(factor), tickets(slot, left, weights))
-  }
-
-  visibility = nat(slot.visibility.units)
-  for tier, won in draw.wins {
-    @wins[tier] = @wins[tier].mul(factor).add(won)
-    @views[tier] = @views[tier].mul(factor).add(won.mul(visibility))
-  }
-
+  draw = Draw(@states, factor, slot, weights)
+  @wins = combined(@wins, factor, draw.wins, 1)
+  @views = combined(@views, factor, draw.wins, slot.visibility.units)
   @whole = @whole.mul(factor)
   @states = draw.states
+  @filled += 1
 }
 
 // Splits a tier's totals equally among its ads.
-fn Strip.chances_per_ad(self, tier: Size, count: AdCount) -> Chances? {
+fn Strip.chances_per_ad(self, tier: Size) -> Chances? {
+  count = @ads[tier]
   if count == 0 { return none }
 
   denominator = @whole.mul(nat(count))
@@ -127,11 +256,47 @@ fn Strip.chances_per_ad(self, tier: Size, count: AdCount) -> Chances? {
   }
 }
 
+spec fn numerator_of(found: Chances?) -> Int {
+  if found is some(ad) { ad.appearance.numerator.value() } else { 0 }
+}
+
+// A tier's ads together have a chance of their numerator over `whole`, and those add up to `sum`.
+spec fn add_up_to(tiers: [Chances?], ads: [AdCount], sum: Int, whole: Nat) -> Bool {
+  tiers.size == ads.size
+    and tiers.sum(found => numerator_of(found)) == whole.value() * sum
+    and every tier in 0..ads.size {
+      if tiers[tier] is some(ad) {
+        ad.appearance.denominator.value() == whole.value() * ads[tier]
+      }
+    }
+}
+
 // Returns the chances of each ad of each tier, or none for a tier that has no ads.
 pub fn chances(slots: [Slot], ads: [AdCount], weights: [Weight]) -> List<Chances?> {
   require weights.size == ads.size
+  claim result.size == ads.size
+  claim every tier in 0..ads.size { (result[tier] is none) == (ads[tier] == 0) }
+
+  // No ad fills more than one slot on average.
+  claim every found in result {
+    if found is some(ad) {
+      ad.appearance.numerator.value() <= ad.appearance.denominator.value()
+    }
+  }
+
+  // The chances of all the ads add up to the number of filled slots.
+  claim any whole: Nat { add_up_to(result, ads, min(slots.size, ads.sum()), whole) }
 
   var strip = Strip(ads)
-  for slot in slots[..filled_slots(slots, ads)] { strip.fill(slot, weights) }
-  List.filled_by(ads.size, tier => strip.chances_per_ad(tier, ads[tier]))
+  for at, slot in slots[..filled_slots(slots, ads)] {
+    invariant strip.filled == at and strip.ads == ads
+
+    strip.fill(slot, weights)
+  }
+
+  per_ad = List.filled_by(ads.size, tier => strip.chances_per_ad(tier))
+  prove every tier in 0..ads.size { numerator_of(per_ad[tier]) == strip.wins[tier].value() }
+  prove per_ad.sum(found => numerator_of(found)) == sum_of(strip.wins)
+  prove add_up_to(per_ad, ads, min(slots.size, ads.sum()), strip.whole)
+  per_ad
 }
