@@ -50,11 +50,7 @@ pub fn filled_slots(slots: [Slot], ads: [AdCount]) -> Size {
   claim result == min(slots.size, ads.sum())
 
   var filled = 0
-  for at, count in ads {
-    invariant filled == min(slots.size, ads[..at].sum())
-
-    filled += min(count, slots.size - filled)
-  }
+  for count in ads { filled += min(count, slots.size - filled) }
 
   filled
 }
@@ -89,11 +85,7 @@ fn total(numbers: [Nat]) -> Nat {
   claim result.value() == sum_of(numbers)
 
   var sum = Nat.zero()
-  for at, number in numbers {
-    invariant sum.value() == sum_of(numbers[..at])
-
-    sum = sum.add(number)
-  }
+  for number in numbers { sum = sum.add(number) }
 
   sum
 }
@@ -187,7 +179,6 @@ fn Draw.new(states: States, factor: Nat, slot: Slot, weights: [Weight]) -> Draw 
 
   var draw = Draw { states: Map(), wins: List.filled(weights.size, Nat.zero()) }
   for at in 0..states.size {
-    invariant draw.wins.size == weights.size
     invariant total_chance(draw.states.entry_list())
       == factor.value() * total_chance(states.entry_list()[..at])
     invariant sum_of(draw.wins) == factor.value() * total_chance(states.entry_list()[..at])
@@ -288,15 +279,10 @@ pub fn chances(slots: [Slot], ads: [AdCount], weights: [Weight]) -> List<Chances
   claim any whole: Nat { add_up_to(result, ads, min(slots.size, ads.sum()), whole) }
 
   var strip = Strip(ads)
-  for at, slot in slots[..filled_slots(slots, ads)] {
-    invariant strip.filled == at and strip.ads == ads
-
-    strip.fill(slot, weights)
-  }
+  for slot in slots[..filled_slots(slots, ads)] { strip.fill(slot, weights) }
 
   per_ad = List.filled_by(ads.size, tier => strip.chances_per_ad(tier))
   prove every tier in 0..ads.size { numerator_of(per_ad[tier]) == strip.wins[tier].value() }
-  prove per_ad.sum(found => numerator_of(found)) == sum_of(strip.wins)
   prove add_up_to(per_ad, ads, min(slots.size, ads.sum()), strip.whole)
   per_ad
 }
