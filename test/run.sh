@@ -28,6 +28,10 @@ END
 expect_exit 1 "$PROGRAM" check site.json
 expect_text out 'Pets: gold gets 2.0000x the exposure of basic (3x promised)'
 
+sed 's/"times": 3/"times": 2.9/' site.json > modest.json
+expect_exit 0 "$PROGRAM" search - --max 9 < modest.json
+expect_text out 'kept:   gold gets 2.9090x the exposure of basic (2.9x promised)'
+
 expect_exit 2 "$PROGRAM" check missing
 expect_text err 'no such file or folder'
 
