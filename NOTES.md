@@ -22,3 +22,15 @@
    seen at all.
 6. Proposed weights are in the range that I asked for, and keep every promise when checked exactly.
 7. If I'm told that no weights in the range will do, none will.
+
+## Other rules that a user would notice
+
+- Every category has the same strip, and all of them share one set of weights.
+- A promise doesn't apply in a category where either of its tiers has no ads.
+- A promise is kept if its buyers are seen and the other tier never is. It's broken if neither is.
+- If two sets of weights are equally near to today's, the one with the lower weight for the earlier
+  tier wins.
+- Today's weights are only proposed if they're inside the range.
+- A number that's above zero but too small for four places is shown as `<0.0001`.
+- A file is refused if it has an unknown field or tier, a blank or repeated name, an empty
+  `reserved_for`, or a promise that compares a tier with itself. Names have to match exactly.
