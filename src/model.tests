@@ -59,6 +59,62 @@ pub fn every_ad(slots: [Slot], counts: [AdCount], weights: [Weight]) -> List<Ad>
   ads
 }
 
+// Follows one ad, and only counts the others. That reaches sites that are too large for `every_ad`.
+type Follower { slots: List<Slot>, weights: List<Weight>, tier: Size, known: Map<List<Int>, Ad> }
+
+// Returns what the ad gets from the slots from `at` on, if it's still left along with `others`.
+fn Follower.follow(edit self, at: Size, others: List<Int>) -> Ad {
+  var ad = Ad {
+    tier: @tier,
+    weight: @weights[@tier],
+    appearance: ratio(0, 1),
+    exposure: ratio(0, 1),
+  }
+
+  slot = @slots.get(at) else return ad
+  if @known.get(others) is some(known) { return known }
+
+  is_open = not slot.reserved_for.any(tier => tier == @tier or others[tier] > 0)
+  is_mine = is_open or slot.reserved_for.has(@tier)
+  rivals = List.filled_by(others.size, tier => {
+    if is_open or slot.reserved_for.has(tier) { others[tier] * @weights[tier] } else { 0 }
+  })
+
+  pool_weight = rivals.sum() + if is_mine { ad.weight } else { 0 }
+  if is_mine {
+    ad.appearance = ratio(ad.weight, pool_weight)
+    ad.exposure = ad.appearance.times(ratio(slot.visibility.units, 1_000_000_000_000_000_000))
+  }
+
+  for tier, weight in rivals {
+    if weight == 0 { continue }
+
+    var fewer = copy others
+    fewer[tier] -= 1
+    later = @follow(at + 1, fewer)
+    ad.appearance = ad.appearance.plus(ratio(weight, pool_weight).times(later.appearance))
+    ad.exposure = ad.exposure.plus(ratio(weight, pool_weight).times(later.exposure))
+  }
+
+  @known[others] = ad
+  ad
+}
+
+// Returns one ad of each tier that has any.
+pub fn one_ad_per_tier(slots: [Slot], counts: [AdCount], weights: [Weight]) -> List<Ad> {
+  var ads = List<Ad>()
+  for tier, count in counts {
+    if count == 0 { continue }
+
+    var follower = Follower { slots, weights, tier, known: Map() }
+    var others: List<Int> = counts.map(each => each)
+    others[tier] -= 1
+    ads.push(follower.follow(0, others))
+  }
+
+  ads
+}
+
 // Compares every buyer's ad with every ad of the other tier.
 pub fn keeps_promises(site: Site, category: Category, weights: [Weight]) -> Bool {
   ads = every_ad(site.slots, category.ads, weights)
