@@ -4,6 +4,8 @@
 // each tier has left. The work grows with the number of those states, and not with the number of
 // ads. Chances are kept as whole numbers over one denominator, which grows as each slot needs.
 import big { Nat }
+import ./by_tiers { is_claimed, tier_tickets }
+import ./drawing { is_reserved_for }
 import ./fraction { Fraction, nat, quotient }
 import ./site { AdCount, Slot, Weight, full_visibility }
 
@@ -59,6 +61,10 @@ pub fn filled_slots(slots: [Slot], ads: [AdCount]) -> Size {
 // tiers have no ad left.
 pub fn contenders(slot: Slot, left: [AdCount]) -> List<AdCount> {
   claim result.size == left.size and every tier in 0..left.size { result[tier] <= left[tier] }
+  claim every tier in 0..left.size {
+    is_shut_out = is_claimed(slot, left) and not is_reserved_for(slot, tier)
+    result[tier] == if is_shut_out { 0 } else { left[tier] }
+  }
 
   reserved = List<AdCount>.filled_by(left.size, tier => {
     if slot.reserved_for.has(tier) { left[tier] } else { 0 }
@@ -75,7 +81,11 @@ spec fn is_only_for_ads_left(held: [Nat], left: [AdCount]) -> Bool {
 
 // Returns each tier's tickets in the draw for a slot. An ad holds as many as its weight.
 fn tickets(slot: Slot, left: [AdCount], weights: [Weight]) -> List<Nat> {
+  require left.size == weights.size
   claim is_only_for_ads_left(result, left)
+  claim every tier in 0..left.size {
+    result[tier].value() == tier_tickets(slot, weights, left, tier)
+  }
 
   counts = contenders(slot, left)
   List.filled_by(counts.size, tier => nat(counts[tier]).mul(nat(weights[tier])))
@@ -133,6 +143,7 @@ spec fn adds_pages(before: Draw, after: Draw, left: [AdCount], chance: Int) -> B
 fn Draw.add_win(edit self, left: [AdCount], winner: Size, chance: Nat) {
   proved require winner < left.size and left[winner] > 0
   claim adds_pages(old self, self, left, chance.value())
+  claim every tier in 0..@wins.size { tier == winner or @wins[tier] == (old @wins)[tier] }
 
   @wins[winner] = @wins[winner].add(chance)
 
@@ -155,10 +166,18 @@ fn Draw.add_win(edit self, left: [AdCount], winner: Size, chance: Nat) {
 }
 
 // Shares out a state's chance among the tiers that may win the slot from there.
-fn Draw.add_state(edit self, left: [AdCount], chance: Nat, held: [Nat]) {
-  proved require is_only_for_ads_left(held, left)
+fn Draw.add_state(edit self, left: [AdCount], chance: Nat, slot: Slot, weights: [Weight]) {
   claim adds_pages(old self, self, left, chance.value())
 
+  // No other tier ever takes a reserved slot while one of its own tiers has an ad left.
+  claim every tier in 0..@wins.size {
+    if slot.reserved_for.any(own => (left.get(own) else 0) > 0)
+        and not slot.reserved_for.has(tier) {
+      @wins[tier] == (old @wins)[tier]
+    }
+  }
+
+  held = tickets(slot, left, weights)
   per_ticket = exact_quotient(chance, total(held))
   for tier, count in held {
     invariant adds_pages(old self, self, left, per_ticket.value() * sum_of(held[..tier]))
@@ -186,8 +205,7 @@ fn Draw.new(states: States, factor: Nat, slot: Slot, weights: [Weight]) -> Draw 
       draw.accounted(tier) == factor.value() * average_left(states.entry_list()[..at], tier)
     }
 
-    left = states.key_at(at)
-    draw.add_state(left, states.value_at(at).mul(factor), tickets(slot, left, weights))
+    draw.add_state(states.key_at(at), states.value_at(at).mul(factor), slot, weights)
   }
 
   draw
