@@ -360,3 +360,115 @@ pub proof fn ads_of_a_tier_are_equal(
     unit(weights).power(slots.size) * measure.full(),
   )
 }
+
+// A question about the rest of a page: what will one tier get from the `later` slots?
+pub spec data Outlook { focus: Focus, later: List<Slot>, weights: List<Weight> }
+
+pub spec fn Outlook.preceded_by(self, slots: [Slot]) -> Outlook {
+  Outlook { ..self, later: slots + @later }
+}
+
+pub spec fn Outlook.scale(self) -> Int { unit(@weights).power(@later.size) }
+
+// The answer for a page that has these ads left, times `scale`.
+pub spec fn Outlook.share(self, left: [Int]) -> Int {
+  opaque
+
+  count_at(left, @focus.tier) * ad_share(@focus, @later, @weights, left)
+}
+
+// What the tier gets from `slot` and the later ones, if an ad of `winner` takes `slot`.
+pub spec fn Outlook.if_won(self, slot: Slot, left: [Int], winner: Int) -> Int {
+  now = if winner == @focus.tier { @focus.measure.worth(slot) * @scale() } else { 0 }
+  now + @share(one_fewer(left, winner))
+}
+
+// The same, added up over the tickets of the first `tiers` tiers.
+pub spec fn Outlook.over_tickets(self, slot: Slot, left: [Int], tiers: Int) -> Int {
+  range_list(0, tiers)
+    .sum(winner => tier_tickets(slot, @weights, left, winner) * @if_won(slot, left, winner))
+}
+
+// A tier's share before a draw is the average, over all the tickets, of its share afterward.
+pub proof fn share_step(outlook: Outlook, slot: Slot, left: [Int]) {
+  require are_counts(left, outlook.weights), all_tickets(slot, outlook.weights, left) > 0
+  claim all_tickets(slot, outlook.weights, left) * outlook.preceded_by([slot]).share(left)
+    == unit(outlook.weights) * outlook.over_tickets(slot, left, left.size)
+
+  Outlook { focus, later, weights } = outlook
+  tiers = range_list(0, left.size)
+  count = count_at(left, focus.tier)
+  now = tickets_each(slot, weights, left, focus.tier) * focus.measure.worth(slot) * outlook.scale()
+  prove every winner in tiers {
+    tier_tickets(slot, weights, left, winner) * outlook.share(one_fewer(left, winner))
+      == count * (
+        count_at(one_fewer(left, focus.tier), winner)
+          * if_drawn(focus, slot, later, weights, left, winner)
+      )
+  } by {
+    unfold outlook.share(one_fewer(left, winner))
+    cases winner == focus.tier
+  }
+
+  sum_scaled(
+    tiers,
+    count,
+    winner => count_at(one_fewer(left, focus.tier), winner)
+      * if_drawn(focus, slot, later, weights, left, winner),
+    winner => tier_tickets(slot, weights, left, winner) * outlook.share(one_fewer(left, winner)),
+  )
+  if 0 <= focus.tier < left.size {
+    sum_differs_at(
+      tiers,
+      focus.tier,
+      winner => tier_tickets(slot, weights, left, winner) * outlook.if_won(slot, left, winner),
+      winner => tier_tickets(slot, weights, left, winner) * outlook.share(one_fewer(left, winner)),
+    )
+  } else {
+    sum_same(
+      tiers,
+      winner => tier_tickets(slot, weights, left, winner) * outlook.if_won(slot, left, winner),
+      winner => tier_tickets(slot, weights, left, winner) * outlook.share(one_fewer(left, winner)),
+    )
+  }
+
+  prove outlook.over_tickets(slot, left, left.size)
+    == count * (now + if_others_drawn(focus, slot, later, weights, left))
+  ad_share_step(focus, slot, later, weights, left)
+  unit_splits(slot, weights, left)
+  unfold outlook.preceded_by([slot]).share(left)
+}
+
+pub proof fn no_slots_give_nothing(outlook: Outlook, left: [Int]) {
+  require outlook.later.size == 0
+  claim outlook.share(left) == 0
+
+  unfold outlook.share(left)
+  unfold ad_share(outlook.focus, outlook.later, outlook.weights, left)
+}
+
+// If a tier's share of the drawn slots is `total / whole`, that settles the chance of each of its
+// ads.
+pub proof fn share_gives_chance(
+  outlook: Outlook,
+  slots: [Slot],
+  ads: [Int],
+  total: Int,
+  whole: Int,
+) {
+  (focus, later, weights) = (outlook.focus, outlook.later, outlook.weights)
+
+  require are_counts(ads, weights), count_at(ads, focus.tier) > 0
+  require later == slots[..min(slots.size, ads.sum())]
+  require total * outlook.scale() == whole * outlook.share(ads)
+
+  claim true_chance(focus.measure, slots, ads, weights, focus.tier)
+    .equals(total, whole * ads[focus.tier] * focus.measure.full())
+
+  true_chance_is_share(focus, slots, later.size, ads, weights)
+  unfold outlook.share(ads)
+  truth = true_chance(focus.measure, slots, ads, weights, focus.tier)
+  prove outlook.scale() > 0
+  prove truth.top * (whole * ads[focus.tier] * focus.measure.full()) * outlook.scale()
+    == total * truth.bottom * outlook.scale()
+}
