@@ -63,6 +63,10 @@ type Strip {
   claim total_chance(@states.entry_list()) == @whole.value()
   claim sum_of(@wins) == @whole.value() * @drawn.size
 
+  claim every tier in 0..@ads.size {
+    @views[tier].value() <= @wins[tier].value() * full_visibility.units
+  }
+
   // Each ad is either in one slot or still left.
   claim every tier in 0..@ads.size {
     @wins[tier].value() + average_left(@states.entry_list(), tier) == @whole.value() * @ads[tier]
@@ -356,6 +360,17 @@ fn Strip.fill(edit self, slot: Slot) {
   @states = draw.states
   @drawn = proof_only(@drawn + [slot])
 
+  prove every tier in 0..@ads.size {
+    @views[tier].value() <= @wins[tier].value() * full_visibility.units
+  } by {
+    mul_monotonic(
+      (old @views)[tier].value(),
+      (old @wins)[tier].value() * full_visibility.units,
+      factor.value(),
+    )
+    mul_monotonic(slot.visibility.units, full_visibility.units, latest.wins[tier].value())
+  }
+
   prove every outlook: Outlook {
     if outlook.weights == @weights {
       unit(@weights).power(@drawn.size)
@@ -381,12 +396,25 @@ fn Strip.fill(edit self, slot: Slot) {
   }
 }
 
+spec fn is_seen_only_if_shown(found: Chances?) -> Bool {
+  ad = found else return true
+  ad.exposure.numerator.value() * ad.appearance.denominator.value()
+    <= ad.appearance.numerator.value() * ad.exposure.denominator.value()
+}
+
 // Splits a tier's totals equally among its ads.
 fn Strip.chances_per_ad(self, tier: Size) -> Chances? {
+  claim is_seen_only_if_shown(result)
+
   count = @ads[tier]
   if count == 0 { return none }
 
   denominator = @whole.mul(nat(count))
+  proof mul_monotonic(
+    @views[tier].value(),
+    @wins[tier].value() * full_visibility.units,
+    denominator.value(),
+  )
   Chances {
     appearance: Fraction { numerator: @wins[tier], denominator },
     exposure: Fraction {
@@ -477,6 +505,9 @@ pub fn chances(slots: [Slot], ads: [AdCount], weights: [Weight]) -> List<Chances
       ad.appearance.numerator.value() <= ad.appearance.denominator.value()
     }
   }
+
+  // Nobody is told that their ad is seen more often than it's on the strip.
+  claim every found in result { is_seen_only_if_shown(found) }
 
   // The chances of all the ads add up to the number of filled slots.
   claim any whole: Nat { add_up_to(result, ads, min(slots.size, ads.sum()), whole) }
