@@ -1,10 +1,35 @@
 // Judges promises by the exact chances.
+import ./drawing { Ratio, true_chance }
 import ./fraction { Fraction }
 import ./rotation { Chances }
 import ./site { Category, Multiple, Promise, Site, Weight, once }
 
 // A promise doesn't apply where one of its two tiers has no ads, since there's nothing to compare.
 pub type Verdict = kept | broken | does_not_apply
+
+// What a promise comes to by the true chances, with the denominators multiplied out.
+pub spec fn true_verdict(
+  site: Site,
+  category: Category,
+  weights: [Weight],
+  promise: Promise,
+) -> Verdict {
+  opaque
+
+  if (category.ads.get(promise.tier) else 0) == 0 { return :does_not_apply }
+  if (category.ads.get(promise.versus) else 0) == 0 { return :does_not_apply }
+
+  given = true_chance(:exposure, site.slots, category.ads, weights, promise.tier)
+  base = true_chance(:exposure, site.slots, category.ads, weights, promise.versus)
+  is_met = given.top * base.bottom * 1_000_000_000 >= promise.times.units * base.top * given.bottom
+  if given.top > 0 and is_met { :kept } else { :broken }
+}
+
+pub spec fn keeps_all_in(site: Site, category: Category, weights: [Weight]) -> Bool {
+  every promise in site.promises {
+    true_verdict(site, category, weights, promise) is not :broken
+  }
+}
 
 // Says that `given` is at least `times` times `base`, with the denominators multiplied out.
 spec fn is_enough(given: Fraction, times: Multiple, base: Fraction) -> Bool {
@@ -48,11 +73,71 @@ pub fn real_multiple(promise: Promise, chances: [Chances?]) -> Fraction? {
   buyer.exposure.divided_by(other.exposure)
 }
 
-pub fn are_kept_in(site: Site, category: Category, weights: [Weight]) -> Bool {
-  claim result == every promise in site.promises {
-    verdict(promise, rotation.chances(site.slots, category.ads, weights)) is not :broken
+// A comparison comes out the same however its two fractions are written.
+proof fn compares_alike(
+  given: Fraction,
+  true_given: Ratio,
+  times: Multiple,
+  base: Fraction,
+  true_base: Ratio,
+) {
+  (given_bottom, base_bottom) = (given.denominator.value(), base.denominator.value())
+
+  require true_given.equals(given.numerator.value(), given_bottom)
+  require true_base.equals(base.numerator.value(), base_bottom)
+
+  claim (given.numerator.value() > 0) == (true_given.top > 0)
+  claim is_enough(given, times, base)
+    == (true_given.top * true_base.bottom * 1_000_000_000
+      >= times.units * true_base.top * true_given.bottom)
+
+  surplus = given.numerator.value() * base_bottom * 1_000_000_000
+    - times.units * base.numerator.value() * given_bottom
+  true_surplus = true_given.top * true_base.bottom * 1_000_000_000
+    - times.units * true_base.top * true_given.bottom
+  prove surplus * (true_given.bottom * true_base.bottom)
+    == true_surplus * (given_bottom * base_bottom)
+}
+
+// One category's chances for each tier, and its verdict for each of the site's promises.
+pub data Assessment { chances: List<Chances?>, verdicts: List<Verdict> }
+
+pub fn assess(site: Site, category: Category, weights: [Weight]) -> Assessment {
+  claim rotation.are_true(result.chances, site.slots, category.ads, weights)
+  claim result.verdicts.size == site.promises.size
+  claim every at, promise in site.promises {
+    result.verdicts[at] == true_verdict(site, category, weights, promise)
   }
 
   chances = rotation.chances(site.slots, category.ads, weights)
-  site.promises.all(promise => verdict(promise, chances) is not :broken)
+  var verdicts = List<Verdict>()
+  for at, promise in site.promises {
+    invariant verdicts.size == at and every done in 0..at {
+      verdicts[done] == true_verdict(site, category, weights, site.promises[done])
+    }
+
+    found = verdict(promise, chances)
+    prove found == true_verdict(site, category, weights, promise) by {
+      unfold true_verdict(site, category, weights, promise)
+      if chances[promise.tier] is some(mine) and chances[promise.versus] is some(theirs) {
+        compares_alike(
+          mine.exposure,
+          true_chance(:exposure, site.slots, category.ads, weights, promise.tier),
+          promise.times,
+          theirs.exposure,
+          true_chance(:exposure, site.slots, category.ads, weights, promise.versus),
+        )
+      }
+    }
+
+    verdicts.push(found)
+  }
+
+  Assessment { chances, verdicts }
+}
+
+pub fn are_kept_in(site: Site, category: Category, weights: [Weight]) -> Bool {
+  claim result == keeps_all_in(site, category, weights)
+
+  not assess(site, category, weights).verdicts.has(:broken)
 }

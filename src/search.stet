@@ -12,7 +12,7 @@ spec fn Range.has_all(self, weights: [Weight]) -> Bool {
 }
 
 spec fn keeps_every_promise(site: Site, weights: [Weight]) -> Bool {
-  every category in site.categories { promises.are_kept_in(site, category, weights) }
+  every category in site.categories { promises.keeps_all_in(site, category, weights) }
 }
 
 type Search {
