@@ -2,7 +2,7 @@
 import parallel
 import ./estimate { Estimator }
 import ./promises
-import ./site { Site, Weight }
+import ./site { Category, Site, Weight }
 
 // Every tier's weight is chosen from this range, which includes both ends.
 pub data Range { low: Weight, high: Weight } where low <= high
@@ -208,12 +208,45 @@ pub fn find_weights(site: Site, range: Range) -> List<Weight>? {
   none
 }
 
+spec fn alone(site: Site, category: Category) -> Site { Site { ..site, categories: [category] } }
+
+pub spec fn none_will_do(site: Site, range: Range) -> Bool {
+  every set: List<Weight> { not will_do(site, range, set) }
+}
+
+spec fn can_be_satisfied(site: Site, range: Range) -> Bool {
+  any set: List<Weight> {
+    set.size == site.weights.size and range.has_all(set) and keeps_every_promise(site, set)
+  }
+}
+
+fn is_hopeless(site: Site, category: Category, range: Range) -> Bool {
+  claim if result {
+    none_will_do(alone(site, category), range)
+  } else {
+    can_be_satisfied(alone(site, category), range)
+  }
+
+  find_weights(Site { ..site, categories: [category] }, range) is none
+}
+
 // Returns the names of the categories whose promises no weights in the range keep, even if all the
 // other categories are ignored.
 pub fn hopeless_categories(site: Site, range: Range) -> List<Text> {
+  // No category is blamed wrongly.
+  claim every name in result {
+    any category in site.categories {
+      category.name == name and none_will_do(alone(site, category), range)
+    }
+  }
+
+  // None that stands in the way is left out.
+  claim every category in site.categories {
+    result.has(category.name) or can_be_satisfied(alone(site, category), range)
+  }
+
   names = parallel.map(site.categories, category => {
-    alone = Site { ..site, categories: [category] }
-    if find_weights(alone, range) is none { some(copy category.name) } else { none }
+    if is_hopeless(site, category, range) { some(copy category.name) } else { none }
   })
 
   names.filter_map(name => name)
