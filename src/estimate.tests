@@ -1,6 +1,8 @@
+import random
 import ./fraction { Fraction }
 import ./model { SmallStrip }
 import ./promises
+import ./samples { Shape }
 import ./site { Multiple }
 
 const open = Slot { visibility: 1 }
@@ -34,6 +36,23 @@ test "so are those of a long strip, even where chances underflow" {
   slots = List.filled(24, Slot { visibility: 0.7 })
   expect_close(slots, [5000, 30, 9], [1, 3, 5])
   expect_close(slots, [30, Int.max_value()], [1, Int.max_value()])
+}
+
+test "with many tiers or slots, estimates are as close, and the tightest promises aren't ruled out" {
+  shape = each(
+    Shape { tiers: 2, slots: 40, most_ads: 60, most_weight: 9 },
+    Shape { tiers: 3, slots: 14, most_ads: 12, most_weight: 30 },
+    Shape { tiers: 4, slots: 7, most_ads: 1_000_000, most_weight: 5000 },
+    Shape { tiers: 5, slots: 4, most_ads: 1_000_000_000, most_weight: 1_000_000_000 },
+    Shape { tiers: 10, slots: 3, most_ads: 500, most_weight: 100 },
+  )
+
+  var rng = random.new(u64(each(0..5)))
+  site = samples.site(edit rng, shape)
+  ads = site.categories[0].ads
+  expect_close(site.slots, ads, site.weights)
+  expect not Estimator(site.slots, ads)
+    .rules_out(samples.tightest_promises(site, site.weights), site.weights)
 }
 
 test "a promise that's met exactly is never ruled out" (

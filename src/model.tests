@@ -26,6 +26,16 @@ pub fn Ratio.times(self, other: Ratio) -> Ratio {
   reduced(@top.mul(other.top), @bottom.mul(other.bottom))
 }
 
+// Returns none if `other` is zero.
+pub fn Ratio.over(self, other: Ratio) -> Ratio? {
+  if other.top.is_zero() { none } else { reduced(@top.mul(other.bottom), @bottom.mul(other.top)) }
+}
+
+// Returns how many whole times `1 / scale` fits in it.
+pub fn Ratio.units(self, scale: Int) -> Integer {
+  @top.mul_int(scale).div_rounded(@bottom, :down) else panic("the bottom isn't zero")
+}
+
 pub fn Ratio.text(self) -> Text {
   if @bottom.to_int() == 1 { "{@top}" } else { "{@top}/{@bottom}" }
 }
@@ -115,10 +125,13 @@ pub fn one_ad_per_tier(slots: [Slot], counts: [AdCount], weights: [Weight]) -> L
   ads
 }
 
-// Compares every buyer's ad with every ad of the other tier.
 pub fn keeps_promises(site: Site, category: Category, weights: [Weight]) -> Bool {
-  ads = every_ad(site.slots, category.ads, weights)
-  for promise in site.promises {
+  are_kept(site.promises, every_ad(site.slots, category.ads, weights))
+}
+
+// Compares every buyer's ad with every ad of the other tier.
+pub fn are_kept(promises: [Promise], ads: [Ad]) -> Bool {
+  for promise in promises {
     for buyer in ads.filter(ad => ad.tier == promise.tier) {
       for other in ads.filter(ad => ad.tier == promise.versus) {
         owed = other.exposure.times(ratio(promise.times.units, 1_000_000_000))

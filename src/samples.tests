@@ -1,7 +1,10 @@
 // Random sites for the tests. Generated parameters tend to be small, so these are built from a seed
 // and always have the number of tiers and slots that's asked for.
 import random { Rng }
-import ./site { AdCount, Category, Site, Slot, Visibility, Weight, full_visibility }
+import ./model
+import ./site {
+  AdCount, Category, Multiple, Promise, Site, Slot, Visibility, Weight, full_visibility,
+}
 
 pub data Shape { tiers: Size, slots: Size, most_ads: Int, most_weight: Int, categories: Size = 1 }
 
@@ -54,4 +57,31 @@ pub fn site(edit rng: Rng, shape: Shape) -> Site {
     slots,
     categories,
   }
+}
+
+// Returns the most that these weights give `tier` over `versus`, to the last place that a promise
+// can have. Returns none if that isn't a multiple which could be promised.
+fn most_given(ads: [model.Ad], tier: Size, versus: Size) -> Int? {
+  buyer = try ads.first_where(ad => ad.tier == tier)
+  other = try ads.first_where(ad => ad.tier == versus)
+  multiple = try buyer.exposure.over(other.exposure)
+  try multiple.units(1_000_000_000).to_int()
+}
+
+// Returns promises that these weights only just keep in every category: the most that they give
+// each tier over the one before it, and the other way around. Few other weights keep them all.
+pub fn tightest_promises(site: Site, chosen: [Weight]) -> List<Promise> {
+  modeled = site.categories.map(category => model.one_ad_per_tier(site.slots, category.ads, chosen))
+  var promises = List<Promise>()
+  for upper in 1..site.tiers.size {
+    for (tier, versus) in [(upper, upper - 1), (upper - 1, upper)] {
+      units = modeled.filter_map(ads => most_given(ads, tier, versus)).min() else continue
+      if units == 0 { continue }
+
+      promise = Promise { tier, times: Multiple.units(units), versus }
+      if modeled.all(ads => model.are_kept([promise], ads)) { promises.push(promise) }
+    }
+  }
+
+  promises
 }

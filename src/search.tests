@@ -1,4 +1,6 @@
+import random
 import ./model { SmallSite }
+import ./samples { Shape }
 import ./site { AdCount, Category, Multiple, Promise, Slot }
 
 // A site with two slots and one category, where gold is promised a multiple of basic.
@@ -34,16 +36,27 @@ test "a shortfall that's too small for a float isn't accepted" {
   expect find_weights(site, Range { low: 1, high: 4 }) == [1, 4]
 }
 
-fn nearest_by_model(site: Site, range: Range) -> List<Weight>? {
-  var sets = List<List<Weight>>()
-  for a in range.low..=range.high {
-    for b in range.low..=range.high {
-      for c in range.low..=range.high { sets.push([a, b, c]) }
+fn total_change(site: Site, set: [Weight]) -> Int {
+  List.filled_by(set.size, tier => (set[tier] - site.weights[tier]).abs()).sum()
+}
+
+// Returns every set in the range, the nearest to today's first.
+fn sets_in_order(site: Site, range: Range) -> List<List<Weight>> {
+  var sets: List<List<Weight>> = [[]]
+  for _ in site.tiers {
+    var longer = List<List<Weight>>()
+    for set in sets {
+      for weight in range.low..=range.high { longer.push(set + [weight]) }
     }
+
+    sets = longer
   }
 
-  sets.sort_by(set => [0, 1, 2].sum(tier => (set[tier] - site.weights[tier]).abs()))
-  for set in sets {
+  sets.sorted_by(set => total_change(site, set))
+}
+
+fn nearest_by_model(site: Site, range: Range) -> List<Weight>? {
+  for set in sets_in_order(site, range) {
     if site.categories.all(category => model.keeps_promises(site, category, set)) { return set }
   }
 
@@ -61,4 +74,92 @@ test "finds just what the model does by trying every set" (
   set_time_limit(120s)
   range = Range { low, high: low + width }
   expect find_weights(small.site(), range) == nearest_by_model(small.site(), range)
+}
+
+test "names just the categories that the model can't satisfy alone" (
+  small: SmallSite,
+  low: Low,
+  width: Width,
+) {
+  set_time_limit(120s)
+  site = small.site()
+  range = Range { low, high: low + width }
+  hopeless = site.categories.filter(
+    category => nearest_by_model(Site { ..site, categories: [category] }, range) is none
+  )
+  expect hopeless_categories(site, range) == hopeless.map(category => category.name)
+}
+
+test "so it is with larger sites and wider ranges" {
+  set_time_limit(120s)
+  (shape, range) = each(
+    (
+      Shape { tiers: 2, slots: 5, most_ads: 40, most_weight: 30, categories: 3 },
+      Range { low: 3, high: 22 },
+    ),
+    (
+      Shape { tiers: 3, slots: 3, most_ads: 200, most_weight: 9, categories: 3 },
+      Range { low: 1, high: 7 },
+    ),
+    (
+      Shape { tiers: 5, slots: 2, most_ads: 9, most_weight: 6, categories: 2 },
+      Range { low: 2, high: 4 },
+    ),
+  )
+
+  // The promises are made to fit the first few categories, and the others may not be able to
+  // follow.
+  var rng = random.new(u64(each(0..3)))
+  var site = samples.site(edit rng, shape)
+  fitted = Site { ..site, categories: site.categories[..each(1, shape.categories)] }
+  chosen = samples.weights(edit rng, shape.tiers, range.low, range.high)
+  site.promises = samples.tightest_promises(fitted, chosen)
+
+  sets = sets_in_order(site, range)
+  satisfying = site.categories.map(category => {
+    sets.filter(
+      set => model.are_kept(site.promises, model.one_ad_per_tier(site.slots, category.ads, set))
+    )
+  })
+
+  nearest = sets.filter(set => satisfying.all(found => found.has(set))).first()
+  expect find_weights(site, range) == nearest
+
+  var hopeless = List<Text>()
+  for at, category in site.categories {
+    if satisfying[at].is_empty() { hopeless.push(category.name) }
+  }
+
+  expect hopeless_categories(site, range) == hopeless
+}
+
+test "where the range is too wide for the model, weights that were planted in it aren't missed" {
+  set_time_limit(120s)
+  (shape, range) = each(
+    (Shape { tiers: 2, slots: 30, most_ads: 900, most_weight: 9 }, Range { low: 1, high: 60 }),
+    (Shape { tiers: 2, slots: 3, most_ads: 50, most_weight: 9 }, Range { low: 900, high: 1300 }),
+    (
+      Shape { tiers: 4, slots: 5, most_ads: 5000, most_weight: 30, categories: 4 },
+      Range { low: 1, high: 14 },
+    ),
+    (
+      Shape { tiers: 7, slots: 2, most_ads: 30, most_weight: 5, categories: 2 },
+      Range { low: 1, high: 5 },
+    ),
+  )
+
+  var rng = random.new(u64(each(0..3)))
+  var site = samples.site(edit rng, shape)
+  planted = samples.weights(edit rng, shape.tiers, range.low, range.high)
+  site.promises = samples.tightest_promises(site, planted)
+
+  found = find_weights(site, range) else panic("{planted} would do")
+  expect total_change(site, found) <= total_change(site, planted)
+  expect site.categories.all(
+    category => model.are_kept(
+      site.promises,
+      model.one_ad_per_tier(site.slots, category.ads, found),
+    )
+  )
+  expect hopeless_categories(site, range).is_empty()
 }
