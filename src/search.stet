@@ -7,11 +7,11 @@ import ./site { Category, Site, Weight }
 // Every tier's weight is chosen from this range, which includes both ends.
 pub data Range { low: Weight, high: Weight } where low <= high
 
-spec fn Range.has_all(self, weights: [Weight]) -> Bool {
+pub spec fn Range.has_all(self, weights: [Weight]) -> Bool {
   every weight in weights { @low <= weight <= @high }
 }
 
-spec fn keeps_every_promise(site: Site, weights: [Weight]) -> Bool {
+pub spec fn keeps_every_promise(site: Site, weights: [Weight]) -> Bool {
   every category in site.categories { promises.keeps_all_in(site, category, weights) }
 }
 
@@ -214,7 +214,7 @@ pub spec fn none_will_do(site: Site, range: Range) -> Bool {
   every set: List<Weight> { not will_do(site, range, set) }
 }
 
-spec fn can_be_satisfied(site: Site, range: Range) -> Bool {
+pub spec fn can_be_satisfied(site: Site, range: Range) -> Bool {
   any set: List<Weight> {
     set.size == site.weights.size and range.has_all(set) and keeps_every_promise(site, set)
   }
