@@ -46,6 +46,22 @@ fn notation(is_exact: Bool) -> Notation {
 }
 
 fn run(command: Command) -> Report {
+  claim if succeeds {
+    any read_site(_) returned site {
+      match command {
+        :check(_, _) => any report.check(about, _) returned made {
+          about == site and made == result
+        }
+        :search(_, options) => any report.proposal(about, range, _) returned made {
+          about == site
+            and range.low == options.min
+            and range.high == options.max
+            and made == result
+        }
+      }
+    }
+  }
+
   match command {
     :check(file, options) => report.check(read_site(file), notation(options.exact))
     :search(file, options) => {
@@ -59,12 +75,30 @@ fn report_error(exit_code: u8, message: Str) -> u8 {
   io.report(exit_code, "exposure: {system.unquoted_line(message)}")
 }
 
-fn main() -> u8 {
-  options = cli.read<Options>("exposure") catch e { return cli.report(e) }
-  findings = run(options.command) catch e { return report_error(exit_bad_input, e.message) }
+// Carries out a command, and returns the exit code.
+fn respond(command: Command) -> u8 {
+  claim before run(asked) { asked == command }
+  claim result <= 3 and (result == 2) == (run failed _)
+
+  // Exit codes 0 and 1 mean that the whole report was printed, and say what it found.
+  claim if result <= 1 {
+    any run(_) returned findings {
+      io.printed() == findings.text.bytes and (result == 0) == findings.is_kept
+    }
+  }
+
+  findings = run(command) catch e { return report_error(exit_bad_input, e.message) }
   io.with_stdout(print => print(findings.text)) catch e {
     return report_error(exit_lost_output, "the output is incomplete: {e.text()}")
   }
 
   if findings.is_kept { exit_kept } else { exit_broken }
+}
+
+fn main() -> u8 {
+  claim after cli.read<Options>(_, _, _, _, _) returned options { respond(options.command) called }
+  claim every respond(_) returned exit_code { result == exit_code }
+
+  options = cli.read<Options>("exposure") catch e { return cli.report(e) }
+  respond(options.command)
 }

@@ -143,6 +143,15 @@ spec fn is_preferred(a: [Weight], b: [Weight], today: [Weight]) -> Bool {
     or (change_from(0, a, today) == change_from(0, b, today) and wins_tie(0, a, b))
 }
 
+pub spec fn is_nearest(site: Site, range: Range, weights: [Weight]) -> Bool {
+  weights.size == site.weights.size
+    and range.has_all(weights)
+    and keeps_every_promise(site, weights)
+    and every set: List<Weight> {
+      if will_do(site, range, set) { is_preferred(weights, set, site.weights) }
+    }
+}
+
 // The way from today's weights to any set in the range leads through `start`, and is no longer than
 // the way to the range's farthest corner.
 proof fn passes_start(tier: Int, set: [Weight], start: [Weight], today: [Weight], range: Range) {
