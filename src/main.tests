@@ -1,5 +1,9 @@
 // These tests run the real main on a simulated machine.
+import random
 import server/scenarios { CommandResult, run_command, start_command }
+import ./model { Ad, Ratio }
+import ./samples { Shape }
+import ./site { Promise }
 
 // Two light ads and a heavy one, on two slots. It's small enough to work out by hand.
 const pets = concat([
@@ -48,6 +52,100 @@ test "--exact shows fractions, and kept promises exit with 0" with scenarios {
   with_tool(() => {
     expect run_command("check - --exact", input: pets.replace(`"times": 3`, `"times": 1.5`))
       == CommandResult { stdout: expected }
+  })
+}
+
+fn modeled_number(number: Ratio, is_exact: Bool) -> Text {
+  if is_exact { return number.text() }
+
+  units = number.units(10_000).to_int() else panic("these sites have no multiple that large")
+  if units == 0 and not number.top.is_zero() { return "<0.0001" }
+  "{units / 10_000}.{(units % 10_000).zero_pad(4)}"
+}
+
+fn modeled_chance(chance: Ratio, is_exact: Bool) -> Text {
+  if is_exact {
+    chance.text()
+  } else {
+    modeled_number(chance.times(model.ratio(100, 1)), false) + "%"
+  }
+}
+
+fn modeled_outcome(site: Site, promise: Promise, buyer: Ad, other: Ad, is_exact: Bool) -> Text {
+  (mine, theirs) = (site.tiers[buyer.tier], site.tiers[other.tier])
+  given = if buyer.exposure.over(other.exposure) is some(multiple) {
+    "{mine} gets {modeled_number(multiple, is_exact)}x the exposure of {theirs}"
+  } else if buyer.exposure.top.is_zero() {
+    "neither {mine} nor {theirs} is ever seen"
+  } else {
+    "{mine} is seen and {theirs} never is"
+  }
+
+  "{given} ({promise.times.text().without_trailing_zeros()}x promised)"
+}
+
+// What `check` should do by the model, leaving out the spaces that line up its output.
+fn modeled_check(site: Site, is_exact: Bool) -> CommandResult {
+  var lines = List<Text>(), broken = List<Text>(), applying = 0
+  for category in site.categories {
+    ads = model.one_ad_per_tier(site.slots, category.ads, site.weights)
+    filled = min(site.slots.size, category.ads.sum())
+    lines.push("{category.name}: {filled} of {site.slots.size} slots filled")
+    lines.push(if ads.is_empty() { "no ads" } else { "tier weight ads appears exposure" })
+    for ad in ads {
+      figures = "{modeled_chance(ad.appearance, is_exact)} {modeled_chance(ad.exposure, is_exact)}"
+      lines.push("{site.tiers[ad.tier]} {ad.weight} {category.ads[ad.tier]} {figures}")
+    }
+
+    for promise in site.promises {
+      buyer = ads.first_where(ad => ad.tier == promise.tier) else continue
+      other = ads.first_where(ad => ad.tier == promise.versus) else continue
+      outcome = modeled_outcome(site, promise, buyer, other, is_exact)
+      applying += 1
+      if model.are_kept([promise], ads) {
+        lines.push("kept: {outcome}")
+      } else {
+        lines.push("BROKEN: {outcome}")
+        broken.push("{category.name}: {outcome}")
+      }
+    }
+
+    lines.push("")
+  }
+
+  if not broken.is_empty() {
+    lines.append(["Broken promises ({broken.size} of {applying}):"] + broken)
+    return CommandResult { exit_code: 1, stdout: lines.join("\n") }
+  }
+
+  lines.push(
+    if applying > 0 { "Every promise is kept." } else { "No promise applies to any category." }
+  )
+  CommandResult { stdout: lines.join("\n") }
+}
+
+test "check prints just what the model gives, and exits by its verdicts" with scenarios {
+  shape = each(
+    Shape { tiers: 2, slots: 27, most_ads: 40, most_weight: 9, categories: 2 },
+    Shape { tiers: 3, slots: 2, most_ads: 3, most_weight: 9, categories: 30 },
+    Shape { tiers: 6, slots: 3, most_ads: 1_000_000, most_weight: 50, categories: 4 },
+  )
+
+  // The promises are only just kept in the first category, or else in all of them.
+  var rng = random.new(u64(each(0..3)))
+  var site = samples.site(edit rng, shape)
+  fitted = Site { ..site, categories: site.categories[..each(1, shape.categories)] }
+  site.promises = samples.tightest_promises(fitted, site.weights)
+
+  with_tool(() => {
+    for is_exact in [false, true] {
+      var result = run_command(
+        if is_exact { "check - --exact" } else { "check -" },
+        input: samples.to_json(site),
+      )
+      result.stdout = result.stdout.lines().map(line => line.words().list().join(" ")).join("\n")
+      expect result == modeled_check(site, is_exact)
+    }
   })
 }
 

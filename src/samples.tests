@@ -1,5 +1,6 @@
 // Random sites for the tests. Generated parameters tend to be small, so these are built from a seed
 // and always have the number of tiers and slots that's asked for.
+import json
 import random { Rng }
 import ./model
 import ./site {
@@ -84,4 +85,30 @@ pub fn tightest_promises(site: Site, chosen: [Weight]) -> List<Promise> {
   }
 
   promises
+}
+
+// Writes the site as a user would. Ad counts are in the opposite order to the tiers.
+pub fn to_json(written: Site) -> Text {
+  names = written.tiers.map(name => json.quote(name))
+  tiers = List.filled_by(
+    names.size,
+    tier => "\{\"name\": {names[tier]}, \"weight\": {written.weights[tier]}}",
+  )
+  promises = written.promises.map(promise => {
+    "\{\"tier\": {names[promise.tier]}, \"times\": {promise.times}, \"versus\": {names[promise.versus]}}"
+  })
+
+  slots = written.slots.map(each => {
+    reserved = each.reserved_for.map(tier => copy names[tier]).join(", ")
+    reservation = if reserved.is_empty() { "" } else { ", \"reserved_for\": [{reserved}]" }
+    "\{\"visibility\": {each.visibility}{reservation}}"
+  })
+
+  categories = written.categories.map(category => {
+    counts = List.filled_by(names.size, tier => "{names[tier]}: {category.ads[tier]}").reversed()
+    "\{\"name\": {json.quote(category.name)}, \"ads\": \{{counts.join(", ")}}}"
+  })
+
+  lists = [("tiers", tiers), ("promises", promises), ("slots", slots), ("categories", categories)]
+  "\{{lists.map(((field, items)) => "\"{field}\": [{items.join(", ")}]").join(",\n")}}"
 }

@@ -1,3 +1,6 @@
+import random
+import ./samples { Shape }
+
 const sample = concat([
   `{"tiers": [{"name": "basic", "weight": 1}, {"name": "gold", "weight": 5}],`,
   ` "promises": [{"tier": "gold", "times": 2.5, "versus": "basic"}],`,
@@ -17,6 +20,25 @@ test "reads every part of a site" {
       Category { name: "Teléfonos", ads: [0, 7] },
     ],
   }
+}
+
+test "a large site reads back as it was written" (seed: u64) {
+  var rng = random.new(seed)
+  most = Int.max_value()
+  var site = samples.site(edit rng, Shape {
+    tiers: 9,
+    slots: 40,
+    most_ads: most,
+    most_weight: most,
+    categories: 12,
+  })
+
+  for tier in 1..9 {
+    times = Multiple.units(rng.between(1, most))
+    site.promises.push(Promise { tier, times, versus: rng.below(tier) })
+  }
+
+  expect parse(samples.to_json(site)) == site
 }
 
 // Returns the complaint about the sample after this change to it.
