@@ -47,12 +47,7 @@ proof fn factorial_splits(n: Int, divisor: Int) {
   claim factorial(n) / divisor * divisor == factorial(n)
   decreases n
 
-  if divisor == n {
-    division_is_unique(factorial(n), divisor, factorial(n - 1), 0)
-  } else {
-    factorial_splits(n - 1, divisor)
-    division_is_unique(factorial(n), divisor, n * (factorial(n - 1) / divisor), 0)
-  }
+  if divisor < n { factorial_splits(n - 1, divisor) }
 }
 
 // A number that can be split evenly among the tickets of any draw. Scaling by it once for each slot
@@ -81,17 +76,10 @@ proof fn unit_splits(slot: Slot, weights: [Weight], left: [Int]) {
     tier_tickets(slot, weights, left, tier) <= Int.max_value() * weight_of(weights, tier)
   }
 
-  sum_le(
-    tiers,
-    tier => tier_tickets(slot, weights, left, tier),
-    tier => Int.max_value() * weight_of(weights, tier),
-  )
   factorial_splits(
     tiers.sum(tier => Int.max_value() * weight_of(weights, tier)),
     all_tickets(slot, weights, left),
   )
-  unfold unit(weights)
-  unfold per_ticket(slot, weights, left)
 }
 
 // Whose gain is being worked out.
@@ -155,6 +143,7 @@ proof fn sum_of_ratios(ratios: [Ratio], tops: [Int], bottom: Int) {
   }
 }
 
+// Counting tickets ad by ad gives the same as counting them tier by tier.
 proof fn same_tickets(slot: Slot, weights: [Weight], pool: [Int], left: [Int]) {
   require lists(pool, left)
   claim every tier in 0..left.size {
@@ -173,7 +162,8 @@ proof fn same_tickets(slot: Slot, weights: [Weight], pool: [Int], left: [Int]) {
   )
 }
 
-// The first `drawn` slots are all of them, or else enough to use up the ads.
+// The ad-by-ad `gain` equals `ad_share`, which only counts each tier's ads. The first `drawn` slots
+// are all of them, or else enough to use up the ads.
 proof fn gain_is_share(
   focus: Focus,
   slots: [Slot],
@@ -188,10 +178,7 @@ proof fn gain_is_share(
     .equals(ad_share(focus, slots[..drawn], weights, left), unit(weights).power(drawn))
   decreases slots.size
 
-  if slots.size == 0 {
-    unfold ad_share(focus, slots[..drawn], weights, left)
-    return
-  }
+  if slots.size == 0 { return }
 
   slot = slots[0]
   pool = others + [focus.tier]
@@ -220,7 +207,6 @@ proof fn gain_is_share(
   })
 
   tops = others.map(winner => if_drawn(focus, slot, rest, weights, left, winner))
-  prove every at in 0..others.size { later[at].equals(tops[at], scale) }
   sum_of_ratios(later, tops, scale)
   sum_by_tier(others, left.size, winner => if_drawn(focus, slot, rest, weights, left, winner))
   sum_same(
@@ -229,17 +215,11 @@ proof fn gain_is_share(
     winner => count_at(one_fewer(left, focus.tier), winner)
       * if_drawn(focus, slot, rest, weights, left, winner),
   )
-  prove tops.sum() == if_others_drawn(focus, slot, rest, weights, left)
 
   now = Ratio { top: focus.measure.worth(slot), bottom: 1 }.times(
     ad_tickets(slot, weights, pool, focus.tier)
   )
-  prove gain(focus.measure, slots, weights, focus.tier, others)
-      == now.plus(drawing.sum_of(later)).over(pool_tickets(slot, weights, pool)) by {
-    unfold gain(focus.measure, slots, weights, focus.tier, others)
-  }
 
-  prove slots[..drawn] == [slot] + rest
   ad_share_step(focus, slot, rest, weights, left)
   unit_splits(slot, weights, left)
   prove unit(weights).power(drawn) == unit(weights) * scale
@@ -253,6 +233,7 @@ proof fn gain_is_share(
   )
 }
 
+// The last line of `gain` matches that of `ad_share`, where `each * tickets` is the unit.
 proof fn ratio_step(now: Ratio, later: Ratio, top: Int, scale: Int, tickets: Int, each: Int) {
   require now.bottom == 1, later.equals(top, scale), tickets > 0
   claim now.plus(later).over(tickets).equals(each * (now.top * scale + top), each * tickets * scale)
@@ -264,6 +245,7 @@ proof fn one_is_drawn(others: [Int], mine: Int, left: [Int], at: Int) {
   claim count_at(left, others[at]) > 0
 }
 
+// One ad of `winner`'s tickets, times what the followed ad goes on to get if that ad is drawn.
 spec fn if_drawn(
   focus: Focus,
   slot: Slot,
@@ -289,6 +271,7 @@ spec fn if_others_drawn(
   )
 }
 
+// Restates `ad_share` with names for its parts.
 proof fn ad_share_step(focus: Focus, slot: Slot, rest: [Slot], weights: [Weight], left: [Int]) {
   claim ad_share(focus, [slot] + rest, weights, left)
     == per_ticket(slot, weights, left) * (
@@ -298,8 +281,6 @@ proof fn ad_share_step(focus: Focus, slot: Slot, rest: [Slot], weights: [Weight]
     )
 
   prove ([slot] + rest)[1..] == rest
-
-  unfold ad_share(focus, [slot] + rest, weights, left)
 }
 
 proof fn one_and_others(ads: [Int], tier: Int) {
@@ -331,8 +312,6 @@ proof fn true_chance_is_share(
 proof fn equal_to_the_same(a: Ratio, b: Ratio, top: Int, bottom: Int) {
   require bottom > 0, a.equals(top, bottom), b.equals(top, bottom)
   claim a.equals(b.top, b.bottom)
-
-  prove a.top * b.bottom * bottom == b.top * a.bottom * bottom
 }
 
 // Ads in the same tier and category get equal chances. However a category's ads are listed in
@@ -405,9 +384,6 @@ pub proof fn share_step(outlook: Outlook, slot: Slot, left: [Int]) {
         count_at(one_fewer(left, focus.tier), winner)
           * if_drawn(focus, slot, later, weights, left, winner)
       )
-  } by {
-    unfold outlook.share(one_fewer(left, winner))
-    cases winner == focus.tier
   }
 
   sum_scaled(
@@ -442,9 +418,6 @@ pub proof fn share_step(outlook: Outlook, slot: Slot, left: [Int]) {
 pub proof fn no_slots_give_nothing(outlook: Outlook, left: [Int]) {
   require outlook.later.size == 0
   claim outlook.share(left) == 0
-
-  unfold outlook.share(left)
-  unfold ad_share(outlook.focus, outlook.later, outlook.weights, left)
 }
 
 // If a tier's share of the drawn slots is `total / whole`, that settles the chance of each of its
@@ -466,9 +439,4 @@ pub proof fn share_gives_chance(
     .equals(total, whole * ads[focus.tier] * focus.measure.full())
 
   true_chance_is_share(focus, slots, later.size, ads, weights)
-  unfold outlook.share(ads)
-  truth = true_chance(focus.measure, slots, ads, weights, focus.tier)
-  prove outlook.scale() > 0
-  prove truth.top * (whole * ads[focus.tier] * focus.measure.full()) * outlook.scale()
-    == total * truth.bottom * outlook.scale()
 }

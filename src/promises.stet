@@ -90,13 +90,6 @@ proof fn compares_alike(
   claim is_enough(given, times, base)
     == (true_given.top * true_base.bottom * 1_000_000_000
       >= times.units * true_base.top * true_given.bottom)
-
-  surplus = given.numerator.value() * base_bottom * 1_000_000_000
-    - times.units * base.numerator.value() * given_bottom
-  true_surplus = true_given.top * true_base.bottom * 1_000_000_000
-    - times.units * true_base.top * true_given.bottom
-  prove surplus * (true_given.bottom * true_base.bottom)
-    == true_surplus * (given_bottom * base_bottom)
 }
 
 // One category's chances for each tier, and its verdict for each of the site's promises.
@@ -118,7 +111,6 @@ pub fn assess(site: Site, category: Category, weights: [Weight]) -> Assessment {
 
     found = verdict(promise, chances)
     prove found == true_verdict(site.slots, category, weights, promise) by {
-      unfold true_verdict(site.slots, category, weights, promise)
       if chances[promise.tier] is some(mine) and chances[promise.versus] is some(theirs) {
         compares_alike(
           mine.exposure,

@@ -87,8 +87,6 @@ fn outcomes_in(
   var outcomes = List<Outcome>()
   for at, promise in site.promises {
     invariant rulings_of(outcomes) == true_rulings_in(site, category, site.promises[..at])
-    invariant outcomes.all(outcome => outcome.ruling.is_kept)
-      == every done in 0..at { assessment.verdicts[done] is not :broken }
 
     verdict = assessment.verdicts[at]
     if verdict is :does_not_apply { continue }
@@ -195,8 +193,6 @@ pub fn check(site: Site, notation: Notation) -> Report {
   var text = "", outcomes = List<Outcome>()
   for at, category in site.categories {
     invariant rulings_of(outcomes) == true_rulings(site, site.categories[..at])
-    invariant outcomes.all(outcome => outcome.ruling.is_kept)
-      == every done in site.categories[..at] { promises.keeps_all_in(site, done, site.weights) }
 
     assessment = promises.assess(site, category, site.weights)
     found = outcomes_in(site, category, assessment, notation)

@@ -3,6 +3,10 @@
 // Ads of one tier are interchangeable, so all that matters about a half-filled page is how many ads
 // each tier has left. The work grows with the number of those states, and not with the number of
 // ads. Chances are kept as whole numbers over one denominator, which grows as each slot needs.
+//
+// The proof that they're the true ones follows what each tier can expect from the rest of the page,
+// which is an `Outlook`. No draw changes that on average, and once the page is full it's all been
+// got.
 import big { Nat }
 import ./by_tiers { Focus, Outlook, all_tickets, is_claimed, tier_tickets, unit }
 import ./drawing { Measure, is_reserved_for, one_fewer, true_chance }
@@ -252,7 +256,6 @@ fn Draw.add_state(edit self, left: [AdCount], chance: Nat, slot: Slot, weights: 
       }
     }
 
-    spec before = self
     if not count.is_zero() { @add_win(left, tier, per_ticket.mul(count)) }
     prove every outlook: Outlook {
       if outlook.weights == weights {
@@ -263,9 +266,6 @@ fn Draw.add_state(edit self, left: [AdCount], chance: Nat, slot: Slot, weights: 
     } by {
       prove outlook.over_tickets(slot, left, tier + 1)
         == outlook.over_tickets(slot, left, tier) + count.value() * outlook.if_won(slot, left, tier)
-      prove @expected(slot, outlook)
-        == before.expected(slot, outlook)
-          + per_ticket.value() * count.value() * outlook.if_won(slot, left, tier)
     }
   }
 
@@ -363,11 +363,6 @@ fn Strip.fill(edit self, slot: Slot) {
   prove every tier in 0..@ads.size {
     @views[tier].value() <= @wins[tier].value() * full_visibility.units
   } by {
-    mul_monotonic(
-      (old @views)[tier].value(),
-      (old @wins)[tier].value() * full_visibility.units,
-      factor.value(),
-    )
     mul_monotonic(slot.visibility.units, full_visibility.units, latest.wins[tier].value())
   }
 
@@ -387,12 +382,10 @@ fn Strip.fill(edit self, slot: Slot) {
     prove tally(@wins, @views, outlook.focus)
       == tally(old @wins, old @views, outlook.focus) * factor.value()
         + (latest.wins.get(outlook.focus.tier)?.value() else 0) * outlook.focus.measure.worth(slot)
-    prove unit(@weights) * latest.expected(slot, outlook)
-      == factor.value() * prospects((old @states).entry_list(), earlier)
+
+    // Drawing a slot changes nothing that a tier can expect, apart from the scale.
     prove unit(@weights) * expected_in_all(@wins, @views, @states.entry_list(), outlook)
       == factor.value() * was
-    prove unit(@weights).power(@drawn.size)
-      == unit(@weights).power((old @drawn).size) * unit(@weights)
   }
 }
 
@@ -410,11 +403,6 @@ fn Strip.chances_per_ad(self, tier: Size) -> Chances? {
   if count == 0 { return none }
 
   denominator = @whole.mul(nat(count))
-  proof mul_monotonic(
-    @views[tier].value(),
-    @wins[tier].value() * full_visibility.units,
-    denominator.value(),
-  )
   Chances {
     appearance: Fraction { numerator: @wins[tier], denominator },
     exposure: Fraction {

@@ -186,10 +186,6 @@ pub fn find_weights(site: Site, range: Range) -> List<Weight>? {
   spec origin = start
   var search = Search { site, range, start, weights: start, estimators }, distance = 0
   while distance <= farthest {
-    invariant search.site == site
-      and search.range == range
-      and search.start == origin
-      and distance >= 0
     invariant every set: List<Weight> {
       if will_do(site, range, set) { change_from(0, set, origin) >= distance }
     }
@@ -208,6 +204,7 @@ pub fn find_weights(site: Site, range: Range) -> List<Weight>? {
     distance += 1
   }
 
+  // Every distance has been tried, since no set in the range is any farther.
   prove every set: List<Weight> {
     if will_do(site, range, set) { change_from(0, set, origin) <= farthest }
   } by {
