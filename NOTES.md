@@ -22,6 +22,9 @@
    seen at all.
 6. Proposed weights are in the range that I asked for, and keep every promise when checked exactly.
 7. If I'm told that no weights in the range will do, none will.
+8. A reserved slot goes only to its tiers while any of them has an ad left.
+9. Every broken promise is listed. While there's one, `check` never ends with "Every promise is
+   kept." or exits with 0.
 
 ## Other rules that a user would notice
 

@@ -58,27 +58,53 @@ times as long. So start with a small one.
 
 ## What's proved and what's tested
 
-Proved, for every run that finishes:
+The proofs compare the program with [src/drawing.stet](src/drawing.stet), a short definition of the
+draw that follows each single ad. They cover any number of tiers, slots and ads, in every run that
+finishes. They start from the site as it was read, and don't show that a run won't panic.
 
-- An ad is only drawn from those that aren't on the page yet, and no ad's chance of appearing is
-  above 100%.
+Proved about the chances:
+
+- Each ad's chance of appearing, and its exposure, are exactly those of drawing ads by weight, one
+  after another, with each slot counted by its visibility.
+- Ads of the same tier and category get equal chances.
+- A reserved slot goes only to its tiers while any of them has an ad left.
+- An ad is only drawn from those that aren't on the page yet. No ad's chance of appearing is above
+  100%, and none is seen more often than it appears.
 - The chances of a category's ads add up to exactly the number of filled slots, which is the smaller
   of the number of slots and the number of ads.
-- Given the computed exposures, a promise is called kept just when buyers are seen and get at least
-  the promised multiple, with no rounding.
+
+Proved about what `check` says:
+
+- A promise is called kept just when buyers are seen and truly get at least the promised multiple,
+  with no rounding.
+- The list of broken promises has one line for each that's broken in each category, and no others.
+- The report ends with "Every promise is kept." just when some promise applies and none is broken.
+- If a report's exit code is 0 or 1, all of it was printed. It's 1 just when a promise is broken, or
+  when `search` found no weights.
+
+Proved about `search`:
+
+- Proposed weights are in the range and keep every promise. That's because they're checked by the
+  exact chances on every run, and the search can't skip that check.
+- A category that isn't named as standing in the way can be satisfied alone.
+- The search skips sets that clearly fail by a floating-point estimate, and **the proofs stop at that
+  estimate**. Of the sets that it doesn't rule out, none is missed. So if you're told that no weights
+  will do, for the site or for one category, none of those will. Nor is any of them nearer than the
+  answer while keeping every promise, and ties go to the lower weight for the earlier tier.
 
 Checked on every run:
 
-- The divisions that share out a chance leave no remainder. The first two proofs rest on this.
-- Proposed weights keep every promise by the exact chances. It's proved that the search can't skip
-  this check, or propose weights from outside the range.
+- The divisions that share out a chance leave no remainder. The proofs about chances rest on this, so
+  a mistake there would stop the program and not give a wrong figure.
 
 Only tested:
 
-- The chances and exposures are the right ones for the weights, visibilities and reserved slots. They
-  match a model that follows each single ad through every possible page, on small sites. That also
-  tests that ads of the same tier and category get equal chances, since the program computes one
-  figure for them all.
-- The search finds the nearest weights, and misses none. It skips sets that clearly fail by a
-  floating-point estimate, and is compared with trying every set in the model.
-- Reading the file, and wording and rounding the report.
+- The estimate never rules out weights that keep every promise. It's compared with the exact chances,
+  and tried on promises that are kept by less than a billionth, with up to 10 tiers or 40 slots. The
+  search's answer and its list of categories are also compared with trying every set in a model, and
+  it has to find weights that were planted in ranges too wide for that.
+- The definition of the draw is the one that's meant. The program matches two models that were
+  written apart from it, one on small sites and one with up to 10 tiers or 40 slots.
+- Reading the file and the options.
+- The wording of each line, the tables and the lines under them, the multiples that are shown, and
+  rounding. The whole output of `check` is compared with a model's.
