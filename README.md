@@ -103,8 +103,8 @@ Only tested:
   and tried on promises that are kept by less than a billionth, with up to 10 tiers or 40 slots. The
   search's answer and its list of categories are also compared with trying every set in a model, and
   it has to find weights that were planted in ranges too wide for that.
-- The definition of the draw is the one that's meant. The program matches two models that were
-  written apart from it, one on small sites and one with up to 10 tiers or 40 slots.
+- The definition of the draw is the one that's meant. The program matches two models that share
+  no code with it, one on small sites and one with up to 10 tiers or 40 slots.
 - Reading the file and the options.
 - The wording of each line, the tables and the lines under them, the multiples that are shown, and
   rounding. The whole output of `check` is compared with a model's.
