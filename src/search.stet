@@ -70,6 +70,7 @@ type Search {
   estimators: List<Estimator>,  // one for each category, in any order
 }
   claim @weights.size == @start.size and @range.has_all(@start) and @range.has_all(@weights)
+  claim @start.size == @site.weights.size
   claim every estimator in @estimators { estimates_a_category(estimator, @site) }
   claim every method {
     @site == old @site and @range == old @range and @start == old @start
