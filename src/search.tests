@@ -163,3 +163,57 @@ test "where the range is too wide for the model, weights that were planted in it
   )
   expect hopeless_categories(site, range).is_empty()
 }
+
+// The ranges in the next three tests hold far too many sets to try each, so a search that does
+// runs out of time.
+
+test "promises that contradict each other are refused promptly, however wide the range" {
+  set_time_limit(60s)
+  var rng = random.new(u64(each(0..3)))
+  shape = Shape { tiers: each(2, 3, 4), slots: 4, most_ads: 300, most_weight: 500, categories: 3 }
+  var site = samples.site(edit rng, shape)
+  site.promises = [
+    Promise { tier: 1, times: 3, versus: 0 },
+    Promise { tier: 0, times: 1, versus: 1 },
+  ]
+
+  range = Range { low: 1, high: 1_000_000 }
+  hopeless = site.categories.filter(category => category.ads[0] > 0 and category.ads[1] > 0)
+  expect (find_weights(site, range) is none) == not hopeless.is_empty()
+  expect hopeless_categories(site, range) == hopeless.map(category => category.name)
+}
+
+test "so is a category that's too small, whatever tiers it has no ads of" {
+  set_time_limit(60s)
+  var rng = random.new(u64(each(0..3)))
+  shape = Shape { tiers: each(2, 4, 7), slots: 0, most_ads: 1, most_weight: 500 }
+  var site = samples.site(edit rng, shape)
+  site.categories[0].ads[0] = rng.between(1, 4)
+  site.categories[0].ads[1] = rng.between(1, 4)
+
+  // Every ad is always on the strip, and no slot is seen three times as often as another.
+  site.slots = List.filled_by(20, at => Slot { visibility: if at < 3 { 1 } else { 0.34 } })
+  site.promises = [Promise { tier: 1, times: 3, versus: 0 }]
+  expect find_weights(site, Range { low: 1, high: 1_000_000 }) is none
+}
+
+test "weights that are far from today's are found promptly" {
+  set_time_limit(60s)
+  var rng = random.new(u64(each(0..3)))
+  shape = Shape { tiers: each(3, 4), slots: 4, most_ads: 300, most_weight: 9, categories: 3 }
+  var site = samples.site(edit rng, shape)
+  planted = List<Weight>.filled_by(shape.tiers, tier => 25.pow(tier))
+
+  // As on a real site, each tier is promised more than the one below it, and nothing caps that.
+  site.promises =
+    samples.tightest_promises(site, planted).filter(promise => promise.tier > promise.versus)
+
+  found = find_weights(site, Range { low: 1, high: 1_000_000 }) else panic("{planted} would do")
+  expect total_change(site, found) <= total_change(site, planted)
+  expect site.categories.all(
+    category => model.are_kept(
+      site.promises,
+      model.one_ad_per_tier(site.slots, category.ads, found),
+    )
+  )
+}
