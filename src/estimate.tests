@@ -1,30 +1,40 @@
 import random
-import ./fraction { Fraction }
+import ./fraction { Fraction, quotient }
 import ./model { SmallStrip }
 import ./promises
 import ./samples { Shape }
-import ./site { Multiple }
+import ./site { Multiple, full_visibility }
 
 const open = Slot { visibility: 1 }
 
-fn to_float(fraction: Fraction) -> F64 {
-  fraction.numerator.to_integer().divide_to_float(fraction.denominator.to_integer())
-    else panic("a chance is at most 1")
-}
-
+// Compares the ceiling with the exact margin, for each tier against the next.
 fn expect_close(slots: [Slot], ads: [AdCount], weights: [Weight]) {
   estimator = Estimator(slots, ads)
-  views = estimator.views(weights)
-  for tier, chances in rotation.chances(slots, ads, weights) {
-    exposure = chances?.exposure else continue
-    exact = to_float(exposure)
-    error = (views[tier] / F64(ads[tier]) - exact).abs()
-    expect error <= exact * estimator.relative_error() / 4.0 + underflow_allowance / 1e20
-    expect estimator.is_ever_seen[tier] == not exposure.is_zero()
+  chances = rotation.chances(slots, ads, weights)
+  for tier, found in chances {
+    versus = (tier + 1) % ads.size
+    buyer = found?.exposure else continue
+    other = chances[versus]?.exposure else continue
+    terms = Terms { tier, credit: nat(7), versus, debit: nat(3) }
+    step = Fraction { numerator: estimator.step(terms), denominator: nat(full_visibility.units) }
+    given = steps(buyer.times(Fraction(ads[tier], 1)).times(Fraction(7, 1)), step)
+    owed = steps(other.times(Fraction(ads[versus], 1)).times(Fraction(3, 1)), step)
+    error = estimator.ceiling(terms, Region.only(weights)) - (given - owed)
+    expect 0 <= error <= 1 + slots.size * (2 + ads.size * ads.size)
+
+    unopposed = estimator.ceiling(Terms { ..terms, debit: Nat.zero() }, Region.only(weights))
+    expect (unopposed == 0) == buyer.is_zero()
   }
 }
 
-test "estimates are well within their allowance" (
+fn steps(amount: Fraction, step: Fraction) -> Int {
+  ratio = amount.divided_by(step) else panic("a step isn't zero")
+  Int(
+    quotient(ratio.numerator, ratio.denominator).to_u64() else panic("a page is about 2^60 steps")
+  )
+}
+
+test "estimates are only a few steps above the exact margin" (
   strip: SmallStrip,
   ads: [AdCount; 3],
   weights: [Weight; 3],
@@ -32,7 +42,7 @@ test "estimates are well within their allowance" (
   expect_close(model.slots_of(strip), ads, weights)
 }
 
-test "so are those of a long strip, even where chances underflow" {
+test "so are those of a long strip, even where chances are tiny" {
   slots = List.filled(24, Slot { visibility: 0.7 })
   expect_close(slots, [5000, 30, 9], [1, 3, 5])
   expect_close(slots, [30, Int.max_value()], [1, Int.max_value()])
@@ -52,7 +62,7 @@ test "with many tiers or slots, estimates are as close, and the tightest promise
   ads = site.categories[0].ads
   expect_close(site.slots, ads, site.weights)
   expect not Estimator(site.slots, ads)
-    .rules_out(samples.tightest_promises(site, site.weights), site.weights)
+    .rules_out(samples.tightest_promises(site, site.weights), Region.only(site.weights))
 }
 
 test "a promise that's met exactly is never ruled out" (
@@ -65,7 +75,7 @@ test "a promise that's met exactly is never ruled out" (
   base = Int(weight) + 1
   promise = Promise { tier: 1, times: Multiple(multiple), versus: 0 }
   expect not Estimator([Slot { visibility: 0.3 }], ads)
-    .rules_out([promise], [base, base * multiple])
+    .rules_out([promise], Region.only([base, base * multiple]))
 }
 
 test "whatever is ruled out is broken by the exact chances" (
@@ -76,13 +86,34 @@ test "whatever is ruled out is broken by the exact chances" (
 ) {
   slots = model.slots_of(strip)
   promise = Promise { tier: offer.tier, times: offer.times, versus: offer.versus }
-  if Estimator(slots, ads).rules_out([promise], weights) {
+  if Estimator(slots, ads).rules_out([promise], Region.only(weights)) {
     expect promises.verdict(promise, rotation.chances(slots, ads, weights)) == :broken
   }
 }
 
 test "a clear shortfall is ruled out, and so is a tier that's never seen" {
   triple = [Promise { tier: 1, times: 3, versus: 0 }]
-  expect Estimator([open, open], [100, 5]).rules_out(triple, [1, 3])
-  expect Estimator([Slot { visibility: 0 }], [100, 5]).rules_out(triple, [1, 9])
+  expect Estimator([open, open], [100, 5]).rules_out(triple, Region.only([1, 3]))
+  expect Estimator([Slot { visibility: 0 }], [100, 5]).rules_out(triple, Region.only([1, 9]))
+}
+
+test "a region isn't ruled out while one of its sets keeps the promises" (seed: u64) {
+  var rng = random.new(seed)
+  site = samples.site(edit rng, Shape { tiers: 4, slots: 4, most_ads: 9, most_weight: 50 })
+  var ranges = List<Range>()
+  for weight in site.weights {
+    high = if rng.below(8) == 0 { Int.max_value() } else { weight + rng.below(3) }
+    ranges.push(Range { low: max(weight - rng.below(3), 1), high })
+  }
+
+  expect not Estimator(site.slots, site.categories[0].ads)
+    .rules_out(samples.tightest_promises(site, site.weights), Region { ranges })
+}
+
+test "a region is ruled out up to the weight that would keep the promise" {
+  triple = [Promise { tier: 1, times: 3, versus: 0 }]
+  estimator = Estimator([open], [100, 5])
+  basic = Range { low: 10, high: Int.max_value() }
+  expect estimator.rules_out(triple, Region { ranges: [basic, Range { low: 1, high: 29 }] })
+  expect not estimator.rules_out(triple, Region { ranges: [basic, Range { low: 1, high: 30 }] })
 }

@@ -2,8 +2,8 @@
 import cli
 import io
 import system
+import ./region { Range }
 import ./report { Notation, Report }
-import ./search { Range }
 import ./site { Site, Weight }
 import ./site_file
 

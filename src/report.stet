@@ -3,8 +3,9 @@ import printf
 import unicode
 import ./fraction { Fraction }
 import ./promises { Assessment, true_verdict }
+import ./region { Range }
 import ./rotation { Chances }
-import ./search { Range, keeps_every_promise }
+import ./search { keeps_every_promise }
 import ./site { Category, Promise, Site, Weight }
 
 pub type Notation = decimals | fractions
