@@ -5,30 +5,84 @@
 // get less what they're owed. Each draw may use whichever of the region's weights suit the buyers
 // best, and every rounding is in their favor. So if the ceiling is below zero, no set will do.
 import big { Nat }
+import ./by_tiers { all_tickets, tier_tickets }
+import ./drawing { is_reserved_for, one_fewer }
 import ./fraction { nat }
+import ./margins { Margin }
+import ./promises { true_verdict }
 import ./region { Range, Region }
 import ./rotation
-import ./site { AdCount, Promise, Slot, Weight, once }
+import ./site { AdCount, Category, Promise, Slot, Weight, once }
 
 // `count` of a tier's ads compete for a slot. If one wins, the page is the next layer's `next`.
 data Pick { count: AdCount, next: Size }
 
+// Says that `picks` are the ways to fill the slot on a page with these ads left. `after` has the
+// ads left on each page of the next layer.
+spec fn are_picks(picks: [Pick], slot: Slot, left: [AdCount], after: [List<AdCount>]) -> Bool {
+  picks.size == left.size and every tier in 0..left.size {
+    is_shut_out = by_tiers.is_claimed(slot, left) and not is_reserved_for(slot, tier)
+    pick = picks[tier]
+    pick.count == (if is_shut_out { 0 } else { left[tier] })
+      and (pick.count == 0
+        or (pick.next < after.size and after[pick.next] == one_fewer(left, tier)))
+  }
+}
+
 // Every way that a page may stand before a slot is drawn, each with a pick for every tier.
-type Layer { slot: Slot, pages: List<List<Pick>> }
+type Layer {
+  slot: Slot,
+  pages: List<List<Pick>>,
+  before: ProofOnly<List<List<AdCount>>>,  // the ads left on each of these pages
+  after: ProofOnly<List<List<AdCount>>>,   // and on each of the next layer's
+}
+  claim @pages.size == @before.size
+    and every at in 0..@pages.size { are_picks(@pages[at], @slot, @before[at], @after) }
+
+// The ads left on each page, once `drawn` slots are filled.
+spec fn lefts_after(drawn: Int, ads: [AdCount], layers: [Layer]) -> [List<AdCount>] {
+  if layers.get(drawn - 1) is some(layer) { layer.after } else { [ads] }
+}
 
 // Every way to fill one category's strip. The weights only change how likely each is, so this is
 // built once for the whole search.
-pub type Estimator { pub readonly ads: List<AdCount>, layers: List<Layer>, full_page_count: Size }
+pub type Estimator {
+  pub readonly slots: ProofOnly<List<Slot>>,
+  pub readonly ads: List<AdCount>,
+  layers: List<Layer>,
+  full_page_count: Size,
+}
+  claim @layers.size == min(@slots.size, @ads.sum())
+  claim every at, layer in @layers {
+    layer.slot == @slots[at] and layer.before == lefts_after(at, @ads, @layers)
+  }
+  claim @full_page_count == lefts_after(@layers.size, @ads, @layers).size
 
-// Returns a page's picks, and adds the pages that they lead to, by their ads left, to `numbers`.
-fn picks_from(left: [AdCount], slot: Slot, edit numbers: Map<List<AdCount>, Size>) -> List<Pick> {
+// Returns a page's picks, and adds the pages that they lead to, by their ads left, to `later`.
+fn picks_from(left: [AdCount], slot: Slot, edit later: Pages) -> List<Pick> {
+  claim are_picks(result, slot, left, later.lefts)
+  claim later.lefts.size >= (old later.lefts).size
+    and every at in 0..(old later.lefts).size { later.lefts[at] == (old later.lefts)[at] }
+
   var picks = List<Pick>()
-  for tier, count in rotation.contenders(slot, left) {
+  counts = rotation.contenders(slot, left)
+  for tier, count in counts {
+    invariant picks.size == tier and every done in 0..tier {
+      picks[done].count == counts[done]
+        and (counts[done] == 0
+          or (picks[done].next < later.lefts.size
+            and later.lefts[picks[done].next] == one_fewer(left, done)))
+    }
+
+    invariant later.lefts.size >= (old later.lefts).size
+      and every at in 0..(old later.lefts).size { later.lefts[at] == (old later.lefts)[at] }
+
     var next = 0
     if count > 0 {
       var after = copy left
       after[tier] -= 1
-      next = numbers.get_or_insert(after, numbers.size)
+      prove after == one_fewer(left, tier)
+      next = later.number(after)
     }
 
     picks.push(Pick { count, next })
@@ -37,17 +91,53 @@ fn picks_from(left: [AdCount], slot: Slot, edit numbers: Map<List<AdCount>, Size
   picks
 }
 
-pub fn Estimator.new(slots: [Slot], ads: [AdCount]) -> Estimator {
-  var layers = List<Layer>(), lefts: List<List<AdCount>> = [copy ads]
-  for slot in slots[..rotation.filled_slots(slots, ads)] {
-    var numbers = Map<List<AdCount>, Size>(), pages = List<List<Pick>>()
-    for left in lefts { pages.push(picks_from(left, slot, edit numbers)) }
+// Numbers a layer's pages as they're found.
+type Pages { lefts: List<List<AdCount>> = [], numbers: Map<List<AdCount>, Size> = Map() }
+  claim every left, number in @numbers { number < @lefts.size and @lefts[number] == left }
 
-    layers.push(Layer { slot, pages })
-    lefts = numbers.keys()
+fn Pages.number(edit self, left: List<AdCount>) -> Size {
+  claim result < @lefts.size and @lefts[result] == left
+  claim @lefts.size >= (old @lefts).size
+    and every at in 0..(old @lefts).size { @lefts[at] == (old @lefts)[at] }
+
+  if @numbers.get(left) is some(known) { return known }
+
+  @numbers[left] = @lefts.size
+  @lefts.push(left)
+  @lefts.size - 1
+}
+
+// Returns the layer for these pages, and the ads left on each page of the next.
+fn Layer.following(lefts: [List<AdCount>], slot: Slot) -> (Layer, List<List<AdCount>>) {
+  claim result.0.slot == slot and result.0.before == lefts and result.0.after == result.1
+
+  var later = Pages {}, pages = List<List<Pick>>()
+  for at, left in lefts {
+    invariant pages.size == at
+      and every done in 0..at { are_picks(pages[done], slot, lefts[done], later.lefts) }
+
+    pages.push(picks_from(left, slot, edit later))
   }
 
-  Estimator { ads, layers, full_page_count: lefts.size }
+  (Layer { slot, pages, before: proof_only(lefts), after: proof_only(later.lefts) }, later.lefts)
+}
+
+pub fn Estimator.new(slots: [Slot], ads: [AdCount]) -> Estimator {
+  claim result.slots == slots and result.ads == ads
+
+  var layers = List<Layer>(), lefts: List<List<AdCount>> = [copy ads]
+  for drawn, slot in slots[..rotation.filled_slots(slots, ads)] {
+    invariant layers.size == drawn and lefts == lefts_after(drawn, ads, layers)
+    invariant every at, layer in layers {
+      layer.slot == slots[at] and layer.before == lefts_after(at, ads, layers)
+    }
+
+    (layer, after) = Layer.following(lefts, slot)
+    layers.push(layer)
+    lefts = after
+  }
+
+  Estimator { slots: proof_only(slots), ads, layers, full_page_count: lefts.size }
 }
 
 // What a page comes to if one of a tier's `count` ads wins the slot.
@@ -60,6 +150,13 @@ fn Branch.tickets(self, range: Range, level: Int) -> i128 {
 
 // Counts those tickets in bundles, and rounds in the same direction.
 fn Branch.bundles(self, range: Range, level: Int, bundle: i128) -> i128 {
+  require bundle >= 1
+  claim if @value > level {
+    result * bundle >= @count * range.high
+  } else {
+    result * bundle <= @count * range.low
+  }
+
   tickets = @tickets(range, level)
   if bundle == 1 { return tickets }
   (tickets + if @value > level { bundle - 1 } else { 0 }) / bundle
@@ -74,9 +171,47 @@ fn bundle_size(branches: [Branch], region: Region, level: Int) -> i128 {
   if most <= limit { 1 } else { most / limit + 1 }
 }
 
+// How far the first `tiers` branches are above the level, added up over their tickets.
+spec fn excess_over(level: Int, branches: [Branch], weights: [Weight], tiers: Int) -> Int {
+  range_list(0, tiers).sum(tier => {
+    branch = branches.get(tier) else Branch { count: 0, value: 0 }
+    branch.count * drawing.weight_of(weights, tier) * (branch.value - level)
+  })
+}
+
+proof fn bundles_favor(
+  count: Int,
+  weight: Int,
+  low: Int,
+  high: Int,
+  rise: Int,
+  bundle: Int,
+  held: Int,
+) {
+  require count >= 0, low <= weight <= high
+  require if rise > 0 { held * bundle >= count * high } else { held * bundle <= count * low }
+  claim count * weight * rise <= bundle * (held * rise)
+
+  mul_monotonic(weight, high, count)
+  mul_monotonic(low, weight, count)
+  if rise > 0 {
+    mul_monotonic(count * weight, held * bundle, rise)
+  } else {
+    mul_monotonic(held * bundle, count * weight, -rise)
+  }
+}
+
 // Returns a ceiling on the branches' average by their tickets, for any weights in the region.
 fn highest_average(branches: [Branch], region: Region) -> Int {
-  var level = Int.max_value()
+  require branches.size == region.ranges.size
+  claim any branch in branches { branch.count > 0 }
+  claim every weights: List<Weight> {
+    if region.has(weights) { excess_over(result, branches, weights, branches.size) <= 0 }
+  }
+
+  first = branches.first_where(branch => branch.count > 0)
+    else panic("a slot is only drawn while ads are left")
+  var level = first.value
   for branch in branches {
     if branch.count > 0 { level = min(level, branch.value) }
   }
@@ -86,9 +221,34 @@ fn highest_average(branches: [Branch], region: Region) -> Int {
     bundle = bundle_size(branches, region, level)
     var total: i128 = 0, excess: i128 = 0
     for tier, branch in branches {
-      held = branch.bundles(region.ranges[tier], level, bundle)
+      invariant every weights: List<Weight> {
+        if region.has(weights) {
+          excess_over(level, branches, weights, tier) <= bundle * excess
+        }
+      }
+
+      range = region.ranges[tier]
+      held = branch.bundles(range, level, bundle)
       total += held
       excess += held * (i128(branch.value) - level)
+      prove every weights: List<Weight> {
+        if region.has(weights) {
+          excess_over(level, branches, weights, tier + 1) <= bundle * excess
+        }
+      } by {
+        bundles_favor(
+          branch.count,
+          weights[tier],
+          range.low,
+          range.high,
+          branch.value - level,
+          bundle,
+          held,
+        )
+        prove excess_over(level, branches, weights, tier + 1)
+          == excess_over(level, branches, weights, tier)
+            + branch.count * weights[tier] * (branch.value - level)
+      }
     }
 
     if excess <= 0 { return level }
@@ -99,8 +259,14 @@ fn highest_average(branches: [Branch], region: Region) -> Int {
 // A margin counts `credit` for each view of an ad of `tier`, less `debit` for each of `versus`.
 data Terms { tier: Size, credit: Nat, versus: Size, debit: Nat }
 
+spec fn Terms.in_steps_of(self, step: Int) -> Margin {
+  Margin { tier: @tier, credit: @credit.value(), versus: @versus, debit: @debit.value(), step }
+}
+
 // Margins are counted in steps, so large that a whole page comes to about 2^60 of them at most.
 fn Estimator.step(self, terms: Terms) -> Nat {
+  claim result.value() > 0
+
   var visibility = Nat.zero()
   for layer in @layers {
     visibility = visibility.add(nat(layer.slot.visibility.units))
@@ -111,49 +277,294 @@ fn Estimator.step(self, terms: Terms) -> Nat {
 
 // Returns what a slot is worth at this rate, rounded down and up to whole steps.
 fn in_steps(rate: Nat, slot: Slot, step: Nat) -> (Int, Int) {
+  claim result.0 * step.value() <= rate.value() * slot.visibility.units <= result.1 * step.value()
+
   division = rate.mul(nat(slot.visibility.units)).div_rem(step) else panic("a step isn't zero")
   steps = Int(division.quotient.to_u64() else panic("a page is about 2^60 steps at most"))
   (steps, if division.remainder.is_zero() { steps } else { steps + 1 })
 }
 
+// Says that each page's number is a ceiling on what `slots` add to its margin, all over the region.
+spec fn are_ceilings(
+  numbers: [Int],
+  lefts: [List<AdCount>],
+  margin: Margin,
+  slots: [Slot],
+  region: Region,
+) -> Bool {
+  numbers.size == lefts.size
+    and every at in 0..numbers.size { is_ceiling(numbers[at], lefts[at], margin, slots, region) }
+}
+
+spec fn is_ceiling(
+  number: Int,
+  left: [AdCount],
+  margin: Margin,
+  slots: [Slot],
+  region: Region,
+) -> Bool {
+  opaque
+
+  every weights: List<Weight> {
+    if region.has(weights) { margin.is_at_most(number, slots, weights, left) }
+  }
+}
+
+proof fn page_is_capped(
+  ceiling: Int,
+  branches: [Branch],
+  picks: [Pick],
+  slot: Slot,
+  left: [AdCount],
+  after: [List<AdCount>],
+  worth: [Int],
+  later: [Int],
+  margin: Margin,
+  slots: [Slot],
+  region: Region,
+  weights: [Weight],
+) {
+  require region.has(weights), margin.step > 0, are_picks(picks, slot, left, after)
+  require are_ceilings(later, after, margin, slots, region)
+  require branches.size == picks.size, worth.size == picks.size, weights.size == picks.size
+  require every tier in 0..picks.size {
+    margin.worth(slot, tier) <= worth[tier] * margin.step
+      and branches[tier].count == picks[tier].count
+      and branches[tier].value == worth[tier] + (later.get(picks[tier].next) else 0)
+  }
+
+  require any branch in branches { branch.count > 0 }
+  require excess_over(ceiling, branches, weights, branches.size) <= 0
+  claim margin.is_at_most(ceiling, [slot] + slots, weights, left)
+
+  tiers = range_list(0, left.size)
+  prove every tier in tiers {
+    tier_tickets(slot, weights, left, tier) == branches[tier].count * weights[tier]
+  }
+
+  prove every tier in tiers { tier_tickets(slot, weights, left, tier) >= 0 }
+  prove any tier in tiers { tier_tickets(slot, weights, left, tier) > 0 }
+  prove all_tickets(slot, weights, left) > 0
+  prove every tier in tiers {
+    if tier_tickets(slot, weights, left, tier) > 0 {
+      margin.is_at_most(later[picks[tier].next], slots, weights, one_fewer(left, tier))
+    }
+  } by {
+    prove picks[tier].count > 0
+    prove is_ceiling(later[picks[tier].next], after[picks[tier].next], margin, slots, region)
+    unfold is_ceiling(later[picks[tier].next], after[picks[tier].next], margin, slots, region)
+  }
+
+  sum_same(
+    tiers,
+    tier => {
+      branch = branches.get(tier) else Branch { count: 0, value: 0 }
+      branch.count * drawing.weight_of(weights, tier) * (branch.value - ceiling)
+    },
+    tier => tier_tickets(slot, weights, left, tier)
+      * ((worth.get(tier) else 0) + (later.get(picks.get(tier)?.next else 0) else 0) - ceiling),
+  )
+  margins.one_slot_earlier(
+    margin,
+    ceiling,
+    slot,
+    slots,
+    weights,
+    left,
+    tier => worth.get(tier) else 0,
+    tier => later.get(picks.get(tier)?.next else 0) else 0,
+  )
+}
+
+// Returns a ceiling for each page, given those for the next layer's pages and what each tier's win
+// is worth in this slot.
+fn Layer.ceilings(self, worth: [Int], later: [Int], region: Region) -> List<Int> {
+  require worth.size == region.ranges.size
+  claim every margin: Margin {
+    every slots: List<Slot> {
+      if margin.step > 0
+          and are_ceilings(later, @after, margin, slots, region)
+          and every tier in 0..worth.size {
+            margin.worth(@slot, tier) <= worth[tier] * margin.step
+          } {
+        are_ceilings(result, @before, margin, [@slot] + slots, region)
+      }
+    }
+  }
+
+  var ceilings = List<Int>()
+  for at, picks in @pages {
+    invariant ceilings.size == at
+    invariant every margin: Margin {
+      every slots: List<Slot> {
+        if margin.step > 0
+            and are_ceilings(later, @after, margin, slots, region)
+            and every tier in 0..worth.size {
+              margin.worth(@slot, tier) <= worth[tier] * margin.step
+            } {
+          every done in 0..at {
+            is_ceiling(ceilings[done], @before[done], margin, [@slot] + slots, region)
+          }
+        }
+      }
+    }
+
+    branches = List.filled_by(picks.size, tier => {
+      Branch { count: picks[tier].count, value: worth[tier] + later[picks[tier].next] }
+    })
+
+    ceiling = highest_average(branches, region)
+    prove every margin: Margin {
+      every slots: List<Slot> {
+        if margin.step > 0
+            and are_ceilings(later, @after, margin, slots, region)
+            and every tier in 0..worth.size {
+              margin.worth(@slot, tier) <= worth[tier] * margin.step
+            } {
+          is_ceiling(ceiling, @before[at], margin, [@slot] + slots, region)
+        }
+      }
+    } by {
+      prove every weights: List<Weight> {
+        if region.has(weights) {
+          margin.is_at_most(ceiling, [@slot] + slots, weights, @before[at])
+        }
+      } by {
+        page_is_capped(
+          ceiling,
+          branches,
+          picks,
+          @slot,
+          @before[at],
+          @after,
+          worth,
+          later,
+          margin,
+          slots,
+          region,
+          weights,
+        )
+      }
+
+      unfold is_ceiling(ceiling, @before[at], margin, [@slot] + slots, region)
+    }
+
+    ceilings.push(ceiling)
+  }
+
+  ceilings
+}
+
 // Returns a ceiling on the margin of a whole page, in steps.
-fn Estimator.ceiling(self, terms: Terms, region: Region) -> Int {
-  step = @step(terms)
+fn Estimator.ceiling(self, terms: Terms, step: Nat, region: Region) -> Int {
+  require not step.is_zero()
+  claim is_ceiling(result, @ads, terms.in_steps_of(step.value()), @slots[..@layers.size], region)
+
+  spec margin = terms.in_steps_of(step.value())
+  spec drawn = @slots[..@layers.size]
+  spec full = lefts_after(@layers.size, @ads, @layers)
   var later = List.filled(@full_page_count, 0)
-  for layer in reverse @layers {
+  prove every left in full { is_ceiling(0, left, margin, drawn[@layers.size..], region) } by {
+    prove every weights: List<Weight> {
+      margin.is_at_most(0, drawn[@layers.size..], weights, left)
+    } by {
+      margins.full_page_adds_nothing(margin, drawn[@layers.size..], weights, left)
+    }
+  }
+
+  for at, layer in reverse @layers {
+    invariant are_ceilings(later, lefts_after(at, @ads, @layers), margin, drawn[at..], region)
+
     (_, gain) = in_steps(terms.credit, layer.slot, step)
     (loss, _) = in_steps(terms.debit, layer.slot, step)
-    later = layer.pages.map(picks => {
-      branches = List.filled_by(picks.size, tier => {
-        won = if tier == terms.tier { gain } else { 0 }
-        lost = if tier == terms.versus { loss } else { 0 }
-        Branch { count: picks[tier].count, value: later[picks[tier].next] + won - lost }
-      })
-
-      highest_average(branches, region)
+    worth = List.filled_by(@ads.size, tier => {
+      (if tier == terms.tier { gain } else { 0 }) - (if tier == terms.versus { loss } else { 0 })
     })
+
+    prove every tier in 0..worth.size {
+      margin.worth(layer.slot, tier) <= worth[tier] * margin.step
+    }
+
+    prove are_ceilings(later, layer.after, margin, drawn[at + 1..], region)
+    prove drawn[at..] == [layer.slot] + drawn[at + 1..]
+    later = layer.ceilings(worth, later, region)
+    prove are_ceilings(later, layer.before, margin, [layer.slot] + drawn[at + 1..], region)
   }
 
   later[0]
 }
 
 fn Estimator.is_always_broken(self, promise: Promise, region: Region) -> Bool {
+  require region.ranges.size == @ads.size
+  claim every category: Category {
+    every weights: List<Weight> {
+      if result and category.ads == @ads and region.has(weights) {
+        true_verdict(@slots, category, weights, promise) is :broken
+      }
+    }
+  }
+
   if @ads[promise.tier] == 0 or @ads[promise.versus] == 0 { return false }
 
   // A promise compares single ads, so each tier's views are multiplied by the other's count.
-  terms = Terms {
+  var terms = Terms {
     tier: promise.tier,
     credit: nat(@ads[promise.versus]).mul(nat(once.units)),
     versus: promise.versus,
     debit: nat(@ads[promise.tier]).mul(nat(promise.times.units)),
   }
 
+  step = @step(terms)
+  var ceiling = @ceiling(terms, step, region)
+  if ceiling > 0 { return false }
+
   // A margin of zero keeps the promise, unless buyers are never seen.
-  margin = @ceiling(terms, region)
-  margin < 0 or (margin == 0 and @ceiling(Terms { ..terms, debit: Nat.zero() }, region) == 0)
+  if ceiling == 0 {
+    terms.debit = Nat.zero()
+    ceiling = @ceiling(terms, step, region)
+    if ceiling != 0 { return false }
+  }
+
+  prove every category: Category {
+    every weights: List<Weight> {
+      if category.ads == @ads and region.has(weights) {
+        true_verdict(@slots, category, weights, promise) is :broken
+      }
+    }
+  } by {
+    unfold is_ceiling(
+      ceiling,
+      @ads,
+      terms.in_steps_of(step.value()),
+      @slots[..@layers.size],
+      region,
+    )
+    margins.low_ceiling_breaks(
+      terms.in_steps_of(step.value()),
+      ceiling,
+      @slots,
+      category,
+      weights,
+      promise,
+    )
+  }
+
+  true
 }
 
-// Returns true only if every set in the region breaks a promise by the exact chances too.
-pub fn Estimator.rules_out(self, promises: [Promise], region: Region) -> Bool {
-  promises.any(promise => @is_always_broken(promise, region))
+// Returns true only if every set in the region breaks a promise by the true chances too.
+pub fn Estimator.rules_out(self, offered: [Promise], region: Region) -> Bool {
+  claim every category: Category {
+    every weights: List<Weight> {
+      if result and category.ads == @ads and region.has(weights) {
+        any promise in offered { true_verdict(@slots, category, weights, promise) is :broken }
+      }
+    }
+  }
+
+  for promise in offered {
+    if @is_always_broken(promise, region) { return true }
+  }
+
+  false
 }

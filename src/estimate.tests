@@ -16,13 +16,14 @@ fn expect_close(slots: [Slot], ads: [AdCount], weights: [Weight]) {
     buyer = found?.exposure else continue
     other = chances[versus]?.exposure else continue
     terms = Terms { tier, credit: nat(7), versus, debit: nat(3) }
-    step = Fraction { numerator: estimator.step(terms), denominator: nat(full_visibility.units) }
+    size = estimator.step(terms)
+    step = Fraction { numerator: size, denominator: nat(full_visibility.units) }
     given = steps(buyer.times(Fraction(ads[tier], 1)).times(Fraction(7, 1)), step)
     owed = steps(other.times(Fraction(ads[versus], 1)).times(Fraction(3, 1)), step)
-    error = estimator.ceiling(terms, Region.only(weights)) - (given - owed)
+    error = estimator.ceiling(terms, size, Region.only(weights)) - (given - owed)
     expect 0 <= error <= 1 + slots.size * (2 + ads.size * ads.size)
 
-    unopposed = estimator.ceiling(Terms { ..terms, debit: Nat.zero() }, Region.only(weights))
+    unopposed = estimator.ceiling(Terms { ..terms, debit: Nat.zero() }, size, Region.only(weights))
     expect (unopposed == 0) == buyer.is_zero()
   }
 }

@@ -1,0 +1,274 @@
+// Lemmas that say why a ceiling on a promise's margin can rule weights out. Nothing here runs, and
+// a mistake here can only fail a proof.
+import ./by_tiers { Focus, Outlook, all_tickets, are_counts, count_at, tier_tickets, unit }
+import ./drawing { Ratio, one_fewer, true_chance }
+import ./promises { true_verdict }
+import ./site { Category, Promise, Slot, Weight }
+
+// A margin counts `credit` for each view of an ad of `tier`, less `debit` for each of `versus`.
+// Ceilings on it are given in multiples of `step`.
+pub spec data Margin { tier: Int, credit: Int, versus: Int, debit: Int, step: Int }
+
+spec fn views(tier: Int, later: [Slot], weights: [Weight]) -> Outlook {
+  Outlook { focus: Focus { measure: :exposure, tier }, later, weights }
+}
+
+// Says that the `later` slots add at most `ceiling` on average, on a page with these ads left.
+pub spec fn Margin.is_at_most(
+  self,
+  ceiling: Int,
+  later: [Slot],
+  weights: [Weight],
+  left: [Int],
+) -> Bool {
+  opaque
+
+  @credit * views(@tier, later, weights).share(left)
+      - @debit * views(@versus, later, weights).share(left)
+    <= ceiling * @step * unit(weights).power(later.size)
+}
+
+// What the margin gains if an ad of `winner` takes the slot.
+pub spec fn Margin.worth(self, slot: Slot, winner: Int) -> Int {
+  (if winner == @tier { @credit * slot.visibility.units } else { 0 })
+    - (if winner == @versus { @debit * slot.visibility.units } else { 0 })
+}
+
+pub proof fn full_page_adds_nothing(margin: Margin, later: [Slot], weights: [Weight], left: [Int]) {
+  require later.size == 0
+  claim margin.is_at_most(0, later, weights, left)
+
+  by_tiers.no_slots_give_nothing(views(margin.tier, later, weights), left)
+  by_tiers.no_slots_give_nothing(views(margin.versus, later, weights), left)
+}
+
+proof fn win_is_capped(
+  margin: Margin,
+  slot: Slot,
+  later: [Slot],
+  weights: [Weight],
+  left: [Int],
+  winner: Int,
+  now: Int,
+  rest: Int,
+) {
+  require margin.worth(slot, winner) <= now * margin.step
+  require margin.is_at_most(rest, later, weights, one_fewer(left, winner))
+  claim margin.credit * views(margin.tier, later, weights).if_won(slot, left, winner)
+      - margin.debit * views(margin.versus, later, weights).if_won(slot, left, winner)
+    <= (now + rest) * (margin.step * unit(weights).power(later.size))
+
+  scale = unit(weights).power(later.size)
+  prove scale >= 1
+  mul_monotonic(margin.worth(slot, winner), now * margin.step, scale)
+  unfold margin.is_at_most(rest, later, weights, one_fewer(left, winner))
+}
+
+// If each ticket's outcome is capped, so is their total.
+proof fn total_is_capped(
+  tiers: Int,
+  credit: Int,
+  debit: Int,
+  scale: Int,
+  ceiling: Int,
+  tickets: fn(Int) -> Int,
+  given: fn(Int) -> Int,
+  owed: fn(Int) -> Int,
+  value: fn(Int) -> Int,
+) {
+  require tiers >= 0
+  require every at in 0..tiers {
+    tickets(at) == 0
+      or (tickets(at) > 0 and credit * given(at) - debit * owed(at) <= value(at) * scale)
+  }
+
+  claim credit * range_list(0, tiers).sum(at => tickets(at) * given(at))
+      - debit * range_list(0, tiers).sum(at => tickets(at) * owed(at))
+    <= scale * range_list(0, tiers).sum(at => tickets(at) * (value(at) - ceiling))
+      + scale * ceiling * range_list(0, tiers).sum(at => tickets(at))
+  decreases tiers
+
+  if tiers == 0 { return }
+
+  last = tiers - 1
+  total_is_capped(last, credit, debit, scale, ceiling, tickets, given, owed, value)
+  prove range_list(0, tiers).sum(at => tickets(at) * given(at))
+    == range_list(0, last).sum(at => tickets(at) * given(at)) + tickets(last) * given(last)
+  prove range_list(0, tiers).sum(at => tickets(at) * owed(at))
+    == range_list(0, last).sum(at => tickets(at) * owed(at)) + tickets(last) * owed(last)
+  prove range_list(0, tiers).sum(at => tickets(at) * (value(at) - ceiling))
+    == range_list(0, last).sum(at => tickets(at) * (value(at) - ceiling))
+      + tickets(last) * (value(last) - ceiling)
+  prove range_list(0, tiers).sum(at => tickets(at))
+    == range_list(0, last).sum(at => tickets(at)) + tickets(last)
+  if tickets(last) > 0 {
+    mul_monotonic(credit * given(last) - debit * owed(last), value(last) * scale, tickets(last))
+  }
+}
+
+proof fn average_is_capped(
+  margin: Margin,
+  tickets: Int,
+  unit: Int,
+  scale: Int,
+  ceiling: Int,
+  excess: Int,
+  given: Int,
+  all_given: Int,
+  owed: Int,
+  all_owed: Int,
+) {
+  require tickets > 0, unit > 0, scale > 0, margin.step > 0, excess <= 0
+  require tickets * given == unit * all_given, tickets * owed == unit * all_owed
+  require margin.credit * all_given - margin.debit * all_owed
+    <= margin.step * scale * excess + margin.step * scale * ceiling * tickets
+  claim margin.credit * given - margin.debit * owed <= ceiling * margin.step * (unit * scale)
+
+  prove margin.step * scale * excess <= 0
+
+  mul_monotonic(
+    margin.credit * all_given - margin.debit * all_owed,
+    margin.step * scale * ceiling * tickets,
+    unit,
+  )
+  prove tickets * (margin.credit * given - margin.debit * owed)
+    == unit * (margin.credit * all_given - margin.debit * all_owed)
+  prove tickets * (margin.credit * given - margin.debit * owed)
+    <= tickets * (ceiling * margin.step * (unit * scale))
+}
+
+// If a tier's win is worth at most `now` in this slot and `rest` in the later ones, and those are
+// at most `ceiling` on average, then that's a ceiling on all of these slots.
+pub proof fn one_slot_earlier(
+  margin: Margin,
+  ceiling: Int,
+  slot: Slot,
+  later: [Slot],
+  weights: [Weight],
+  left: [Int],
+  now: fn(Int) -> Int,
+  rest: fn(Int) -> Int,
+) {
+  require margin.step > 0, are_counts(left, weights), all_tickets(slot, weights, left) > 0
+  require every winner in 0..left.size {
+    if tier_tickets(slot, weights, left, winner) > 0 {
+      margin.worth(slot, winner) <= now(winner) * margin.step
+        and margin.is_at_most(rest(winner), later, weights, one_fewer(left, winner))
+    }
+  }
+
+  require range_list(0, left.size).sum(
+    winner => tier_tickets(slot, weights, left, winner) * (now(winner) + rest(winner) - ceiling)
+  ) <= 0
+  claim margin.is_at_most(ceiling, [slot] + later, weights, left)
+
+  (buyer, other) = (views(margin.tier, later, weights), views(margin.versus, later, weights))
+  scale = unit(weights).power(later.size)
+  prove every winner in 0..left.size {
+    if tier_tickets(slot, weights, left, winner) > 0 {
+      margin.credit * buyer.if_won(slot, left, winner)
+          - margin.debit * other.if_won(slot, left, winner)
+        <= (now(winner) + rest(winner)) * (margin.step * scale)
+    }
+  } by {
+    win_is_capped(margin, slot, later, weights, left, winner, now(winner), rest(winner))
+  }
+
+  total_is_capped(
+    left.size,
+    margin.credit,
+    margin.debit,
+    margin.step * scale,
+    ceiling,
+    winner => tier_tickets(slot, weights, left, winner),
+    winner => buyer.if_won(slot, left, winner),
+    winner => other.if_won(slot, left, winner),
+    winner => now(winner) + rest(winner),
+  )
+  by_tiers.share_step(buyer, slot, left)
+  by_tiers.share_step(other, slot, left)
+  average_is_capped(
+    margin,
+    all_tickets(slot, weights, left),
+    unit(weights),
+    scale,
+    ceiling,
+    range_list(0, left.size).sum(
+      winner => tier_tickets(slot, weights, left, winner) * (now(winner) + rest(winner) - ceiling)
+    ),
+    buyer.preceded_by([slot]).share(left),
+    buyer.over_tickets(slot, left, left.size),
+    other.preceded_by([slot]).share(left),
+    other.over_tickets(slot, left, left.size),
+  )
+  prove buyer.preceded_by([slot]) == views(margin.tier, [slot] + later, weights)
+  prove other.preceded_by([slot]) == views(margin.versus, [slot] + later, weights)
+  prove unit(weights).power(([slot] + later).size) == unit(weights) * scale
+  unfold margin.is_at_most(ceiling, [slot] + later, weights, left)
+}
+
+proof fn falls_short(
+  given: Ratio,
+  base: Ratio,
+  mine: Int,
+  theirs: Int,
+  my_ads: Int,
+  their_ads: Int,
+  whole: Int,
+  times: Int,
+) {
+  require whole > 0, my_ads > 0, their_ads > 0
+  require given.equals(mine, whole * my_ads), base.equals(theirs, whole * their_ads)
+  claim if mine <= 0 { given.top <= 0 }
+  claim if their_ads * 1_000_000_000 * mine < my_ads * times * theirs {
+    given.top * base.bottom * 1_000_000_000 < times * base.top * given.bottom
+  }
+
+  prove (given.top * base.bottom * 1_000_000_000 - times * base.top * given.bottom)
+      * (whole * my_ads * their_ads)
+    == (their_ads * 1_000_000_000 * mine - my_ads * times * theirs) * (given.bottom * base.bottom)
+  prove whole * my_ads * their_ads > 0 and given.bottom * base.bottom > 0
+}
+
+// A promise is broken if its margin is below zero, or if buyers get nothing.
+pub proof fn low_ceiling_breaks(
+  margin: Margin,
+  ceiling: Int,
+  slots: [Slot],
+  category: Category,
+  weights: [Weight],
+  promise: Promise,
+) {
+  ads = category.ads
+  drawn = slots[..min(slots.size, ads.sum())]
+
+  require ads.size == weights.size,
+    count_at(ads, promise.tier) > 0,
+    count_at(ads, promise.versus) > 0
+  require margin.tier == promise.tier, margin.versus == promise.versus, margin.step > 0
+  require margin.credit == ads[promise.versus] * 1_000_000_000
+  require (ceiling < 0 and margin.debit == ads[promise.tier] * promise.times.units)
+    or (ceiling == 0 and margin.debit == 0)
+  require margin.is_at_most(ceiling, drawn, weights, ads)
+
+  claim true_verdict(slots, category, weights, promise) is :broken
+
+  (buyer, other) = (views(promise.tier, drawn, weights), views(promise.versus, drawn, weights))
+  scale = unit(weights).power(drawn.size)
+  by_tiers.share_gives_chance(buyer, slots, ads, buyer.share(ads), scale)
+  by_tiers.share_gives_chance(other, slots, ads, other.share(ads), scale)
+  unfold margin.is_at_most(ceiling, drawn, weights, ads)
+  prove scale > 0
+  prove if ceiling < 0 { ceiling * margin.step * scale < 0 }
+  falls_short(
+    true_chance(:exposure, slots, ads, weights, promise.tier),
+    true_chance(:exposure, slots, ads, weights, promise.versus),
+    buyer.share(ads),
+    other.share(ads),
+    ads[promise.tier],
+    ads[promise.versus],
+    scale * 1_000_000_000_000_000_000,
+    promise.times.units,
+  )
+  unfold true_verdict(slots, category, weights, promise)
+}
