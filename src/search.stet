@@ -50,10 +50,56 @@ pub spec fn is_nearest(site: Site, range: Range, weights: [Weight]) -> Bool {
 // A region that's still in question, with its nearest set and that set's total change.
 data Lead { region: Region, nearest: List<Weight>, distance: i128 }
 
-fn Lead.new(take region: Region, today: [Weight]) -> Lead {
+// Says that the lead's region is in the range, and that none of its sets is preferred to `nearest`.
+spec fn Lead.is_sound(self, range: Range, today: [Weight]) -> Bool {
+  @region.has(@nearest)
+    and @nearest.size == today.size
+    and @distance == change_from(0, @nearest, today)
+    and every set: List<Weight> {
+      if @region.has(set) {
+        range.has_all(set) and (set == @nearest or change_from(0, set, today) > @distance)
+      }
+    }
+}
+
+// Each weight of `nearest` is nearer to today's than any other in its range, so its total is too.
+proof fn is_nearer(tier: Int, nearest: [Weight], set: [Weight], region: Region, today: [Weight]) {
+  require 0 <= tier <= set.size, region.has(set), nearest.size == set.size, today.size == set.size
+  require every at in 0..set.size {
+    nearest[at] == min(max(today[at], region.ranges[at].low), region.ranges[at].high)
+  }
+
+  claim change_from(tier, set, today) >= change_from(tier, nearest, today)
+  claim if change_from(tier, set, today) == change_from(tier, nearest, today) {
+    every at in tier..set.size { set[at] == nearest[at] }
+  }
+
+  decreases set.size - tier
+
+  if tier < set.size { is_nearer(tier + 1, nearest, set, region, today) }
+}
+
+fn Lead.new(region: Region, today: [Weight]) -> Lead {
+  claim result.region == region
+  claim every range: Range {
+    if every set: List<Weight> { not region.has(set) or range.has_all(set) } {
+      result.is_sound(range, today)
+    }
+  }
+
   nearest = region.nearest_to(today)
   var distance: i128 = 0
-  for tier, weight in nearest { distance += (weight - today[tier]).abs() }
+  for tier, weight in nearest {
+    invariant distance + change_from(tier, nearest, today) == change_from(0, nearest, today)
+
+    distance += (weight - today[tier]).abs()
+  }
+
+  prove every set: List<Weight> {
+    if region.has(set) { set == nearest or change_from(0, set, today) > distance }
+  } by {
+    is_nearer(0, nearest, set, region, today)
+  }
 
   Lead { region, nearest, distance }
 }
@@ -62,16 +108,83 @@ fn comes_before(a: Lead, b: Lead) -> Bool {
   a.distance < b.distance or (a.distance == b.distance and a.nearest < b.nearest)
 }
 
+proof fn leads_are_ordered(leads: [Lead]) { claim is_strict_weak_order(leads, comes_before) }
+
+// The leads that haven't been followed yet.
+type Leads { heap: Heap<Lead> = Heap() }
+  claim is_heap(@heap.items(), comes_before)
+
+spec fn Leads.hold(self, set: [Weight]) -> Bool {
+  opaque
+
+  any lead in @heap.items() { lead.region.has(set) }
+}
+
+fn Leads.add(edit self, take lead: Lead) {
+  claim every each in @heap.items() { each == old lead or (old @heap).items().has(each) }
+  claim every set: List<Weight> {
+    if (old self).hold(set) or (old lead).region.has(set) { @hold(set) }
+  }
+
+  proof leads_are_ordered(@heap.items() + [lead])
+  @heap.push(lead, comes_before)
+}
+
+fn Leads.take_nearest(edit self) -> Lead? {
+  spec before = (old @heap).items()
+  claim every each in @heap.items() { before.has(each) }
+  claim if result is some(lead) {
+    before.has(lead) and every each in before { not comes_before(each, lead) }
+  }
+
+  claim every set: List<Weight> {
+    if (old self).hold(set) {
+      result is some(lead) and (lead.region.has(set) or @hold(set))
+    }
+  }
+
+  proof leads_are_ordered(@heap.items())
+  @heap.pop(comes_before)
+}
+
+proof fn lower_wins_tie(tier: Int, a: [Weight], b: [Weight]) {
+  require a.size == b.size, 0 <= tier <= a.size, not (b < a), every at in 0..tier { a[at] == b[at] }
+  claim wins_tie(tier, a, b)
+  decreases a.size - tier
+
+  if tier < a.size and a[tier] == b[tier] { lower_wins_tie(tier + 1, a, b) }
+}
+
+spec fn estimates_a_category(estimator: Estimator, site: Site) -> Bool {
+  estimator.slots == site.slots
+    and any category in site.categories { category.ads == estimator.ads }
+}
+
+// Returns true only if no set in the region keeps every promise.
+fn is_ruled_out(site: Site, obstacle: Estimator, region: Region) -> Bool {
+  proved require estimates_a_category(obstacle, site)
+  claim every set: List<Weight> {
+    if result and region.has(set) { not keeps_every_promise(site, set) }
+  }
+
+  obstacle.rules_out(site.promises, region)
+}
+
 type Search {
   site: read Site,
   categories: List<Category>,  // the smallest first, since those are the hardest to satisfy
   obstacles: List<Estimator>,  // for the categories that have broken a promise, the latest first
 }
+  claim is_permutation(@categories, @site.categories)
+  claim every obstacle in @obstacles { estimates_a_category(obstacle, @site) }
+  claim every method { @site == old @site }
 
 // Says whether the weights keep every promise. If not, the first obstacle is one that they fail.
 fn Search.accepts(edit self, weights: [Weight]) -> Bool {
+  claim result == keeps_every_promise(@site, weights)
+
   only = Region.only(weights)
-  if @obstacles.find_where(each => each.rules_out(@site.promises, only)) is some(at) {
+  if @obstacles.find_where(each => is_ruled_out(@site, each, only)) is some(at) {
     @obstacles[..=at].rotate_right(1)
     return false
   }
@@ -86,6 +199,10 @@ fn Search.accepts(edit self, weights: [Weight]) -> Bool {
 // Returns the tier whose range it helps most to halve, or none if the region is a single set.
 // A tier's weight makes no difference to an obstacle that has no ads of it.
 fn tier_to_halve(region: Region, obstacle: Estimator) -> Size? {
+  claim if result is none {
+    every range in region.ranges { range.low == range.high }
+  }
+
   List<Size>
     .filled_by(region.ranges.size, tier => tier)
     .filter(tier => region.ranges[tier].low < region.ranges[tier].high)
@@ -105,25 +222,39 @@ pub fn find_weights(site: Site, range: Range) -> List<Weight>? {
     }
   }
 
+  today = site.weights
   categories = site.categories.sorted_by(category => category.ads.sum(count => i128(count)))
-  var search = Search { site, categories, obstacles: [] }, leads = Heap<Lead>()
-  leads.push(
-    Lead(Region { ranges: List.filled(site.weights.size, range) }, site.weights),
-    comes_before,
-  )
-  while leads.pop(comes_before) is some(lead) {
-    if search.accepts(lead.nearest) { return lead.nearest }
+  var search = Search { site, categories, obstacles: [] }, leads = Leads {}
+  leads.add(Lead(Region { ranges: List.filled(today.size, range) }, today))
+  loop {
+    invariant every lead in leads.heap.items() { lead.is_sound(range, today) }
+
+    // No set that will do is ever dropped.
+    invariant every set: List<Weight> {
+      if will_do(site, range, set) { leads.hold(set) }
+    }
+
+    spec open = leads.heap.items()
+    lead = try leads.take_nearest()
+    prove lead.is_sound(range, today)
+
+    if search.accepts(lead.nearest) {
+      prove every other in open { is_preferred(lead.nearest, other.nearest, today) } by {
+        prove not comes_before(other, lead)
+        if other.distance == lead.distance { lower_wins_tie(0, lead.nearest, other.nearest) }
+      }
+
+      return lead.nearest
+    }
 
     obstacle = search.obstacles[0]
     tier = tier_to_halve(lead.region, obstacle) else continue
-    if obstacle.rules_out(site.promises, lead.region) { continue }
+    if is_ruled_out(site, obstacle, lead.region) { continue }
 
     (lower, upper) = lead.region.halves(tier)
-    leads.push(Lead(lower, site.weights), comes_before)
-    leads.push(Lead(upper, site.weights), comes_before)
+    leads.add(Lead(lower, today))
+    leads.add(Lead(upper, today))
   }
-
-  none
 }
 
 spec fn alone(site: Site, category: Category) -> Site { Site { ..site, categories: [category] } }
