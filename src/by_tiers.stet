@@ -222,7 +222,6 @@ proof fn gain_is_share(
 
   ad_share_step(focus, slot, rest, weights, left)
   unit_splits(slot, weights, left)
-  prove unit(weights).power(drawn) == unit(weights) * scale
   ratio_step(
     now,
     drawing.sum_of(later),

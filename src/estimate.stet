@@ -5,7 +5,7 @@
 // get less what they're owed. Each draw may use whichever of the region's weights suit the buyers
 // best, and every rounding is in their favor. So if the ceiling is below zero, no set will do.
 import big { Nat }
-import ./by_tiers { all_tickets, tier_tickets }
+import ./by_tiers { tier_tickets }
 import ./drawing { is_reserved_for, one_fewer }
 import ./fraction { nat }
 import ./margins { Margin }
@@ -74,14 +74,10 @@ fn picks_from(left: [AdCount], slot: Slot, edit later: Pages) -> List<Pick> {
             and later.lefts[picks[done].next] == one_fewer(left, done)))
     }
 
-    invariant later.lefts.size >= (old later.lefts).size
-      and every at in 0..(old later.lefts).size { later.lefts[at] == (old later.lefts)[at] }
-
     var next = 0
     if count > 0 {
       var after = copy left
       after[tier] -= 1
-      prove after == one_fewer(left, tier)
       next = later.number(after)
     }
 
@@ -112,12 +108,7 @@ fn Layer.following(lefts: [List<AdCount>], slot: Slot) -> (Layer, List<List<AdCo
   claim result.0.slot == slot and result.0.before == lefts and result.0.after == result.1
 
   var later = Pages {}, pages = List<List<Pick>>()
-  for at, left in lefts {
-    invariant pages.size == at
-      and every done in 0..at { are_picks(pages[done], slot, lefts[done], later.lefts) }
-
-    pages.push(picks_from(left, slot, edit later))
-  }
+  for left in lefts { pages.push(picks_from(left, slot, edit later)) }
 
   (Layer { slot, pages, before: proof_only(lefts), after: proof_only(later.lefts) }, later.lefts)
 }
@@ -128,9 +119,6 @@ pub fn Estimator.new(slots: [Slot], ads: [AdCount]) -> Estimator {
   var layers = List<Layer>(), lefts: List<List<AdCount>> = [copy ads]
   for drawn, slot in slots[..rotation.filled_slots(slots, ads)] {
     invariant layers.size == drawn and lefts == lefts_after(drawn, ads, layers)
-    invariant every at, layer in layers {
-      layer.slot == slots[at] and layer.before == lefts_after(at, ads, layers)
-    }
 
     (layer, after) = Layer.following(lefts, slot)
     layers.push(layer)
@@ -179,6 +167,7 @@ spec fn excess_over(level: Int, branches: [Branch], weights: [Weight], tiers: In
   })
 }
 
+// No weight in the range adds more to the excess than the bundles that were counted.
 proof fn bundles_favor(
   count: Int,
   weight: Int,
@@ -191,14 +180,6 @@ proof fn bundles_favor(
   require count >= 0, low <= weight <= high
   require if rise > 0 { held * bundle >= count * high } else { held * bundle <= count * low }
   claim count * weight * rise <= bundle * (held * rise)
-
-  mul_monotonic(weight, high, count)
-  mul_monotonic(low, weight, count)
-  if rise > 0 {
-    mul_monotonic(count * weight, held * bundle, rise)
-  } else {
-    mul_monotonic(held * bundle, count * weight, -rise)
-  }
 }
 
 // Returns a ceiling on the branches' average by their tickets, for any weights in the region.
@@ -310,6 +291,7 @@ spec fn is_ceiling(
   }
 }
 
+// A ceiling on the average of a page's branches is one on its margin.
 proof fn page_is_capped(
   ceiling: Int,
   branches: [Branch],
@@ -338,23 +320,7 @@ proof fn page_is_capped(
   claim margin.is_at_most(ceiling, [slot] + slots, weights, left)
 
   tiers = range_list(0, left.size)
-  prove every tier in tiers {
-    tier_tickets(slot, weights, left, tier) == branches[tier].count * weights[tier]
-  }
-
   prove every tier in tiers { tier_tickets(slot, weights, left, tier) >= 0 }
-  prove any tier in tiers { tier_tickets(slot, weights, left, tier) > 0 }
-  prove all_tickets(slot, weights, left) > 0
-  prove every tier in tiers {
-    if tier_tickets(slot, weights, left, tier) > 0 {
-      margin.is_at_most(later[picks[tier].next], slots, weights, one_fewer(left, tier))
-    }
-  } by {
-    prove picks[tier].count > 0
-    prove is_ceiling(later[picks[tier].next], after[picks[tier].next], margin, slots, region)
-    unfold is_ceiling(later[picks[tier].next], after[picks[tier].next], margin, slots, region)
-  }
-
   sum_same(
     tiers,
     tier => {
@@ -394,21 +360,6 @@ fn Layer.ceilings(self, worth: [Int], later: [Int], region: Region) -> List<Int>
 
   var ceilings = List<Int>()
   for at, picks in @pages {
-    invariant ceilings.size == at
-    invariant every margin: Margin {
-      every slots: List<Slot> {
-        if margin.step > 0
-            and are_ceilings(later, @after, margin, slots, region)
-            and every tier in 0..worth.size {
-              margin.worth(@slot, tier) <= worth[tier] * margin.step
-            } {
-          every done in 0..at {
-            is_ceiling(ceilings[done], @before[done], margin, [@slot] + slots, region)
-          }
-        }
-      }
-    }
-
     branches = List.filled_by(picks.size, tier => {
       Branch { count: picks[tier].count, value: worth[tier] + later[picks[tier].next] }
     })
@@ -445,8 +396,6 @@ fn Layer.ceilings(self, worth: [Int], later: [Int], region: Region) -> List<Int>
           weights,
         )
       }
-
-      unfold is_ceiling(ceiling, @before[at], margin, [@slot] + slots, region)
     }
 
     ceilings.push(ceiling)
@@ -465,11 +414,7 @@ fn Estimator.ceiling(self, terms: Terms, step: Nat, region: Region) -> Int {
   spec full = lefts_after(@layers.size, @ads, @layers)
   var later = List.filled(@full_page_count, 0)
   prove every left in full { is_ceiling(0, left, margin, drawn[@layers.size..], region) } by {
-    prove every weights: List<Weight> {
-      margin.is_at_most(0, drawn[@layers.size..], weights, left)
-    } by {
-      margins.full_page_adds_nothing(margin, drawn[@layers.size..], weights, left)
-    }
+    prove every weights: List<Weight> { margin.is_at_most(0, drawn[@layers.size..], weights, left) }
   }
 
   for at, layer in reverse @layers {
@@ -481,14 +426,7 @@ fn Estimator.ceiling(self, terms: Terms, step: Nat, region: Region) -> Int {
       (if tier == terms.tier { gain } else { 0 }) - (if tier == terms.versus { loss } else { 0 })
     })
 
-    prove every tier in 0..worth.size {
-      margin.worth(layer.slot, tier) <= worth[tier] * margin.step
-    }
-
-    prove are_ceilings(later, layer.after, margin, drawn[at + 1..], region)
-    prove drawn[at..] == [layer.slot] + drawn[at + 1..]
     later = layer.ceilings(worth, later, region)
-    prove are_ceilings(later, layer.before, margin, [layer.slot] + drawn[at + 1..], region)
   }
 
   later[0]
@@ -532,13 +470,6 @@ fn Estimator.is_always_broken(self, promise: Promise, region: Region) -> Bool {
       }
     }
   } by {
-    unfold is_ceiling(
-      ceiling,
-      @ads,
-      terms.in_steps_of(step.value()),
-      @slots[..@layers.size],
-      region,
-    )
     margins.low_ceiling_breaks(
       terms.in_steps_of(step.value()),
       ceiling,

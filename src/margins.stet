@@ -34,14 +34,7 @@ pub spec fn Margin.worth(self, slot: Slot, winner: Int) -> Int {
     - (if winner == @versus { @debit * slot.visibility.units } else { 0 })
 }
 
-pub proof fn full_page_adds_nothing(margin: Margin, later: [Slot], weights: [Weight], left: [Int]) {
-  require later.size == 0
-  claim margin.is_at_most(0, later, weights, left)
-
-  by_tiers.no_slots_give_nothing(views(margin.tier, later, weights), left)
-  by_tiers.no_slots_give_nothing(views(margin.versus, later, weights), left)
-}
-
+// Ceilings on this slot and on the later ones add up.
 proof fn win_is_capped(
   margin: Margin,
   slot: Slot,
@@ -59,7 +52,6 @@ proof fn win_is_capped(
     <= (now + rest) * (margin.step * unit(weights).power(later.size))
 
   scale = unit(weights).power(later.size)
-  prove scale >= 1
   mul_monotonic(margin.worth(slot, winner), now * margin.step, scale)
   unfold margin.is_at_most(rest, later, weights, one_fewer(left, winner))
 }
@@ -106,6 +98,7 @@ proof fn total_is_capped(
   }
 }
 
+// Divides that total by the number of tickets.
 proof fn average_is_capped(
   margin: Margin,
   tickets: Int,
@@ -124,17 +117,11 @@ proof fn average_is_capped(
     <= margin.step * scale * excess + margin.step * scale * ceiling * tickets
   claim margin.credit * given - margin.debit * owed <= ceiling * margin.step * (unit * scale)
 
-  prove margin.step * scale * excess <= 0
-
   mul_monotonic(
     margin.credit * all_given - margin.debit * all_owed,
     margin.step * scale * ceiling * tickets,
     unit,
   )
-  prove tickets * (margin.credit * given - margin.debit * owed)
-    == unit * (margin.credit * all_given - margin.debit * all_owed)
-  prove tickets * (margin.credit * given - margin.debit * owed)
-    <= tickets * (ceiling * margin.step * (unit * scale))
 }
 
 // If a tier's win is worth at most `now` in this slot and `rest` in the later ones, and those are
@@ -201,12 +188,10 @@ pub proof fn one_slot_earlier(
     other.preceded_by([slot]).share(left),
     other.over_tickets(slot, left, left.size),
   )
-  prove buyer.preceded_by([slot]) == views(margin.tier, [slot] + later, weights)
-  prove other.preceded_by([slot]) == views(margin.versus, [slot] + later, weights)
   prove unit(weights).power(([slot] + later).size) == unit(weights) * scale
-  unfold margin.is_at_most(ceiling, [slot] + later, weights, left)
 }
 
+// Comparing two tiers' totals, each times the other's count of ads, compares single ads.
 proof fn falls_short(
   given: Ratio,
   base: Ratio,
@@ -258,7 +243,6 @@ pub proof fn low_ceiling_breaks(
   by_tiers.share_gives_chance(buyer, slots, ads, buyer.share(ads), scale)
   by_tiers.share_gives_chance(other, slots, ads, other.share(ads), scale)
   unfold margin.is_at_most(ceiling, drawn, weights, ads)
-  prove scale > 0
   prove if ceiling < 0 { ceiling * margin.step * scale < 0 }
   falls_short(
     true_chance(:exposure, slots, ads, weights, promise.tier),

@@ -240,7 +240,6 @@ pub fn find_weights(site: Site, range: Range) -> List<Weight>? {
 
     if search.accepts(lead.nearest) {
       prove every other in open { is_preferred(lead.nearest, other.nearest, today) } by {
-        prove not comes_before(other, lead)
         if other.distance == lead.distance { lower_wins_tie(0, lead.nearest, other.nearest) }
       }
 

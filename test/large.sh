@@ -35,7 +35,7 @@ code=0
 expect_line 'Every promise is kept.'
 [ "$(grep -c '^  kept: ' out)" = 3000 ]
 
-# Nothing can satisfy a category with hardly more ads than slots, so all 160,000 sets are tried.
+# None of the 160,000 sets can satisfy a category with hardly more ads than slots.
 site 100 ', {"name": "tiny", "ads": {"basic": 4, "silver": 3, "gold": 3, "top": 3}}' > tiny.json
 code=0
 "$PROGRAM" search tiny.json --max 20 > out || code=$?
