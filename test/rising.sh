@@ -1,0 +1,25 @@
+#!/bin/sh
+# Runs the built program, $PROGRAM, on a site where each category needs a little more change than
+# the one before it, since more gold ads share its reserved slot.
+set -eu
+
+{
+  cat <<'END'
+{"tiers": [{"name": "basic", "weight": 1000}, {"name": "bronze", "weight": 2000},
+           {"name": "silver", "weight": 3000}, {"name": "gold", "weight": 3000}],
+ "promises": [{"tier": "gold", "times": 5, "versus": "basic"}],
+ "slots": [{"reserved_for": ["gold"]}, {}, {}, {}, {}, {}, {}, {}, {}, {}, {}, {}],
+ "categories": [
+END
+  for n in $(seq 1000); do
+    [ "$n" = 1 ] || echo ,
+    echo "{\"name\": \"c$n\", \"ads\": {\"basic\": 1000, \"bronze\": 20, \"silver\": 30,"
+    echo " \"gold\": $((49 + n))}}"
+  done
+  echo "]}"
+} > site.json
+
+code=0
+timeout 30 "$PROGRAM" search site.json --max 10000 > out || code=$?
+[ "$code" = 0 ] || { echo "expected exit code 0 within 30 seconds, but got $code"; exit 1; }
+grep -qx '  basic  *1000  *665' out || { echo "expected basic at 665, but got: $(head out)"; exit 1; }
