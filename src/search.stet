@@ -172,7 +172,7 @@ fn is_ruled_out(site: Site, obstacle: Estimator, region: Region) -> Bool {
 
 type Search {
   site: read Site,
-  categories: List<Category>,  // the smallest first, since those are the hardest to satisfy
+  categories: List<Category>,  // in the order in which they'll be checked exactly
   obstacles: List<Estimator>,  // for the categories that have broken a promise, the latest first
 }
   claim is_permutation(@categories, @site.categories)
@@ -189,10 +189,14 @@ fn Search.accepts(edit self, weights: [Weight]) -> Bool {
     return false
   }
 
-  category =
-    @categories.first_where(each => not promises.are_kept_in(@site, each, weights)) else return true
+  at = @categories.find_where(each => not promises.are_kept_in(@site, each, weights))
+    else return true
+  category = @categories[at]
   @obstacles.retain(each => each.ads != category.ads)
   @obstacles.insert(0, Estimator(@site.slots, category.ads))
+
+  // Carry on from here next time, since the earlier categories will most likely pass again.
+  @categories.rotate_left(at + 1)
   false
 }
 
@@ -223,6 +227,8 @@ pub fn find_weights(site: Site, range: Range) -> List<Weight>? {
   }
 
   today = site.weights
+
+  // Small categories are the quickest to check, and usually the hardest to satisfy.
   categories = site.categories.sorted_by(category => category.ads.sum(count => i128(count)))
   var search = Search { site, categories, obstacles: [] }, leads = Leads {}
   leads.add(Lead(Region { ranges: List.filled(today.size, range) }, today))
