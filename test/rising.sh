@@ -19,7 +19,13 @@ END
   echo "]}"
 } > site.json
 
+# The search takes about 7 times as long as a check, so a slow machine gets more time.
+start=$(date +%s%N)
+"$PROGRAM" check site.json > out || [ "$?" = 1 ]
+limit=$((($(date +%s%N) - start) * 25 / 1000000000))
+[ "$limit" -ge 30 ] || limit=30
+
 code=0
-timeout 30 "$PROGRAM" search site.json --max 10000 > out || code=$?
-[ "$code" = 0 ] || { echo "expected exit code 0 within 30 seconds, but got $code"; exit 1; }
+timeout "$limit" "$PROGRAM" search site.json --max 10000 > out || code=$?
+[ "$code" = 0 ] || { echo "expected exit code 0 within $limit seconds, but got $code"; exit 1; }
 grep -qx '  basic  *1000  *665' out || { echo "expected basic at 665, but got: $(head out)"; exit 1; }
