@@ -9,7 +9,15 @@
 - **What if those tiers have no ad left?** The slot is opened to all the other ads, and doesn't stay
   empty. So every page of a category fills the same number of slots.
 - **Are reserved slots drawn first?** Only if they're listed first. Slots are drawn in the order of
-  the file.
+  the file, and that can decide a verdict. Take one gold ad of weight 5, three basic ads of weight 1,
+  a gold slot and an open slot with visibility 0.2. Gold gets 15x if its slot is listed first, and
+  2.1428x if it's second, since the open slot often takes the only gold ad. The alternative is to
+  draw reserved slots first, wherever they're listed.
+- **Does a promise bind where the other tier has no ads?** It's taken not to. So in a category with
+  no basic ads, gold can get a ninth of silver's exposure and nothing is listed, unless the file also
+  has a promise of gold against silver. The alternative is to compare with one imagined basic ad.
+- **Should a multiple be shown to as many places as its promise?** It's always rounded down to four,
+  so a line can read "kept: gold gets 2.9090x … (2.90909x promised)". The verdict is exact.
 - **Which weights are best, if several sets keep the promises?** The set that's nearest to today's.
 
 ## Rules that must always hold

@@ -30,7 +30,8 @@ names the categories that can't be satisfied even alone. Those usually have too 
 ad is always on the strip, little is left for a weight to change.
 
 The exit code is 0 if the promises are kept or weights are found, 1 if not, 2 for bad input and 3 if
-the output couldn't be written. The file name `-` reads standard input.
+the output couldn't be written. A closed pipe, as with `| head`, ends it quietly with 141. The file
+name `-` reads standard input.
 
 ## The site's file
 
@@ -50,11 +51,16 @@ opened to all the others if those have run out.
 
 The time depends on the tiers and slots, and hardly on the number of ads. With 4 tiers and 12 slots,
 checking 1,000 categories takes about 3 seconds. One category with 5 tiers and 40 slots takes about 5.
-Large weights, such as 3001 and 5003, make longer fractions and take longer.
+Large weights make longer fractions: with weights such as 3001 and 5003, that one category takes
+over 6 minutes and 7 GB.
 
-A search that finds nothing has to try every set, which is (max - min + 1) to the power of the number
-of tiers. With 4 tiers and `--max 30` that takes about 10 seconds, and doubling the range takes 16
-times as long. So start with a small one.
+`search` rules out many sets at once, so the width of the range usually matters little. With 4 tiers,
+12 slots and 1,000 categories, 600 of them too small to satisfy, it takes about 2 seconds at
+`--max 30` or `--max 1000`. When it finds weights, it takes at least twice as long as `check`.
+
+It can still be slow where promises cap a tier as well as favor it, or where there are many tiers.
+With 8 tiers and a category that has hardly more ads than slots, `--max 30` takes over 4 minutes.
+Then start with a small range.
 
 ## What's proved and what's tested
 
@@ -86,11 +92,10 @@ Proved about `search`:
 
 - Proposed weights are in the range and keep every promise. That's because they're checked by the
   exact chances on every run, and the search can't skip that check.
-- A category that isn't named as standing in the way can be satisfied alone.
-- The search skips sets that clearly fail by a floating-point estimate, and **the proofs stop at that
-  estimate**. Of the sets that it doesn't rule out, none is missed. So if you're told that no weights
-  will do, for the site or for one category, none of those will. Nor is any of them nearer than the
-  answer while keeping every promise, and ties go to the lower weight for the earlier tier.
+- If you're told that no weights in the range will do, none will.
+- No set that keeps every promise is nearer to today's than the answer, and ties go to the lower
+  weight for the earlier tier.
+- The categories that are named as standing in the way are just those that can't be satisfied alone.
 
 Checked on every run:
 
@@ -99,10 +104,7 @@ Checked on every run:
 
 Only tested:
 
-- The estimate never rules out weights that keep every promise. It's compared with the exact chances,
-  and tried on promises that are kept by less than a billionth, with up to 10 tiers or 40 slots. The
-  search's answer and its list of categories are also compared with trying every set in a model, and
-  it has to find weights that were planted in ranges too wide for that.
+- That a search finishes, and how soon.
 - The definition of the draw is the one that's meant. The program matches two models that share
   no code with it, one on small sites and one with up to 10 tiers or 40 slots.
 - Reading the file and the options.
