@@ -2,25 +2,11 @@
 
 ## Open questions about the spec
 
-- **Is a promise a floor?** "Five times the exposure" is read as "at least five times", in every
-  category. Giving more doesn't break it. An exact multiple is almost never possible.
-- **What is a slot reserved for?** It's taken to be for one or more tiers, whose ads compete for it
-  by weight. Those ads compete for the open slots too.
-- **What if those tiers have no ad left?** The slot is opened to all the other ads, and doesn't stay
-  empty. So every page of a category fills the same number of slots.
-- **Are reserved slots drawn first?** Only if they're listed first. Slots are drawn in the order of
-  the file, and that can decide a verdict. Take one gold ad of weight 5, three basic ads of weight 1,
-  a gold slot and an open slot with visibility 0.2. Gold gets 15x if its slot is listed first, and
-  2.1428x if it's second, since the open slot often takes the only gold ad. The alternative is to
-  draw reserved slots first, wherever they're listed.
-- **Does a promise bind where the other tier has no ads?** It's taken not to. So in a category with
-  no basic ads, gold can get a ninth of silver's exposure and nothing is listed, unless the file also
-  has a promise of gold against silver. The alternative is to compare with one imagined basic ad.
-- **Should a multiple be shown to as many places as its promise?** It's always rounded down to four,
-  so a line can read "kept: gold gets 2.9090x … (2.90909x promised)". The verdict is exact.
-- **Which weights are best, if several sets keep the promises?** The set that's nearest to today's.
+None.
 
 ## Rules that must always hold
+
+Rules 1 to 9 go by each category's own weights and strip, where it has them.
 
 1. No ad fills two slots on one page, so no ad's chance is above 100%.
 2. The chances of a category's ads add up to exactly the number of filled slots.
@@ -33,15 +19,35 @@
 8. A reserved slot goes only to its tiers while any of them has an ad left.
 9. Every broken promise is listed. While there's one, `check` never ends with "Every promise is
    kept." or exits with 0.
+10. Every category with a plan has weights in the range that keep every promise exactly.
+11. Checking what `plan --json` printed gives just the report that the plan showed.
+12. No strip is shortened further than it must be.
+13. If I'm told that a category has no plan, none exists within my limits.
+14. `search` never changes a category's own weights or length. `plan` never changes the shared
+    weights, or a category that has no plan.
+15. A category with no `weights` or `slots` of its own uses the shared weights and the whole strip,
+    so a site without those fields gets the same answers as before they existed.
 
 ## Other rules that a user would notice
 
-- Every category has the same strip, and all of them share one set of weights.
+- A promise is a floor: "five times" means at least five times, in every category.
+- A slot is reserved for one or more tiers, whose ads compete for it by weight, and for the open
+  slots too. It never stays empty while the category has an ad left.
+- Reserved slots are drawn first only if they're listed first, and that can decide a verdict.
 - A promise doesn't apply in a category where either of its tiers has no ads.
 - A promise is kept if its buyers are seen and the other tier never is. It's broken if neither is.
-- If two sets of weights are equally near to today's, the one with the lower weight for the earlier
-  tier wins.
-- Today's weights are only proposed if they're inside the range.
+  So a plan may cut a strip down to its reserved slots, where the other tiers are never seen.
+- Of the sets of weights that keep the promises, the best is the nearest to today's. If two are
+  equally near, the one with the lower weight for the earlier tier wins.
+- Today's weights are only proposed if they're inside the range. So a category that keeps its
+  promises with weights outside it is changed by `plan`, or has no plan. In the second case `plan`
+  exits with 1, though its report may end with "Every promise is kept."
+- `plan` counts a category as changed only if its length or a weight that it uses changes, even that
+  of a tier with no ads there. Any other keeps just the `weights` and `slots` that it had.
+- `plan --json` exits with 3 if its "no plan" part can't be written to standard error.
+- A multiple is rounded down to four places, however many its promise has. So a line can read
+  "kept: gold gets 2.9090x … (2.90909x promised)". The verdict is exact.
 - A number that's above zero but too small for four places is shown as `<0.0001`.
 - A file is refused if it has an unknown field or tier, a blank or repeated name, an empty
   `reserved_for`, or a promise that compares a tier with itself. Names have to match exactly.
+- A category's `weights` may be empty, but neither it nor its `slots` may be `null`.
