@@ -12,7 +12,7 @@ import ./margins { Margin }
 import ./promises { true_verdict }
 import ./region { Range, Region }
 import ./rotation
-import ./site { AdCount, Category, Promise, Slot, Weight, once }
+import ./site { AdCount, Promise, Slot, Weight, once }
 
 // `count` of a tier's ads compete for a slot. If one wins, the page is the next layer's `next`.
 data Pick { count: AdCount, next: Size }
@@ -434,12 +434,8 @@ fn Estimator.ceiling(self, terms: Terms, step: Nat, region: Region) -> Int {
 
 fn Estimator.is_always_broken(self, promise: Promise, region: Region) -> Bool {
   require region.ranges.size == @ads.size
-  claim every category: Category {
-    every weights: List<Weight> {
-      if result and category.ads == @ads and region.has(weights) {
-        true_verdict(@slots, category, weights, promise) is :broken
-      }
-    }
+  claim every weights: List<Weight> {
+    if result and region.has(weights) { true_verdict(@slots, @ads, weights, promise) is :broken }
   }
 
   if @ads[promise.tier] == 0 or @ads[promise.versus] == 0 { return false }
@@ -463,18 +459,14 @@ fn Estimator.is_always_broken(self, promise: Promise, region: Region) -> Bool {
     if ceiling != 0 { return false }
   }
 
-  prove every category: Category {
-    every weights: List<Weight> {
-      if category.ads == @ads and region.has(weights) {
-        true_verdict(@slots, category, weights, promise) is :broken
-      }
-    }
+  prove every weights: List<Weight> {
+    if region.has(weights) { true_verdict(@slots, @ads, weights, promise) is :broken }
   } by {
     margins.low_ceiling_breaks(
       terms.in_steps_of(step.value()),
       ceiling,
       @slots,
-      category,
+      @ads,
       weights,
       promise,
     )
@@ -485,11 +477,9 @@ fn Estimator.is_always_broken(self, promise: Promise, region: Region) -> Bool {
 
 // Returns true only if every set in the region breaks a promise by the true chances too.
 pub fn Estimator.rules_out(self, offered: [Promise], region: Region) -> Bool {
-  claim every category: Category {
-    every weights: List<Weight> {
-      if result and category.ads == @ads and region.has(weights) {
-        any promise in offered { true_verdict(@slots, category, weights, promise) is :broken }
-      }
+  claim every weights: List<Weight> {
+    if result and region.has(weights) {
+      any promise in offered { true_verdict(@slots, @ads, weights, promise) is :broken }
     }
   }
 

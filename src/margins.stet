@@ -3,7 +3,7 @@
 import ./by_tiers { Focus, Outlook, all_tickets, are_counts, count_at, tier_tickets, unit }
 import ./drawing { Ratio, one_fewer, true_chance }
 import ./promises { true_verdict }
-import ./site { Category, Promise, Slot, Weight }
+import ./site { AdCount, Promise, Slot, Weight }
 
 // A margin counts `credit` for each view of an ad of `tier`, less `debit` for each of `versus`.
 // Ceilings on it are given in multiples of `step`.
@@ -220,11 +220,10 @@ pub proof fn low_ceiling_breaks(
   margin: Margin,
   ceiling: Int,
   slots: [Slot],
-  category: Category,
+  ads: [AdCount],
   weights: [Weight],
   promise: Promise,
 ) {
-  ads = category.ads
   drawn = slots[..min(slots.size, ads.sum())]
 
   require ads.size == weights.size,
@@ -236,7 +235,7 @@ pub proof fn low_ceiling_breaks(
     or (ceiling == 0 and margin.debit == 0)
   require margin.is_at_most(ceiling, drawn, weights, ads)
 
-  claim true_verdict(slots, category, weights, promise) is :broken
+  claim true_verdict(slots, ads, weights, promise) is :broken
 
   (buyer, other) = (views(promise.tier, drawn, weights), views(promise.versus, drawn, weights))
   scale = unit(weights).power(drawn.size)
@@ -254,5 +253,5 @@ pub proof fn low_ceiling_breaks(
     scale * 1_000_000_000_000_000_000,
     promise.times.units,
   )
-  unfold true_verdict(slots, category, weights, promise)
+  unfold true_verdict(slots, ads, weights, promise)
 }

@@ -2,7 +2,7 @@
 import ./drawing { Ratio, true_chance }
 import ./fraction { Fraction }
 import ./rotation { Chances }
-import ./site { Category, Multiple, Promise, Site, Slot, Weight, once }
+import ./site { AdCount, Category, Multiple, Promise, Site, Slot, Weight, once }
 
 // A promise doesn't apply where one of its two tiers has no ads, since there's nothing to compare.
 pub type Verdict = kept | broken | does_not_apply
@@ -10,24 +10,24 @@ pub type Verdict = kept | broken | does_not_apply
 // What a promise comes to by the true chances, with the denominators multiplied out.
 pub spec fn true_verdict(
   slots: [Slot],
-  category: Category,
+  ads: [AdCount],
   weights: [Weight],
   promise: Promise,
 ) -> Verdict {
   opaque
 
-  if (category.ads.get(promise.tier) else 0) == 0 { return :does_not_apply }
-  if (category.ads.get(promise.versus) else 0) == 0 { return :does_not_apply }
+  if (ads.get(promise.tier) else 0) == 0 { return :does_not_apply }
+  if (ads.get(promise.versus) else 0) == 0 { return :does_not_apply }
 
-  given = true_chance(:exposure, slots, category.ads, weights, promise.tier)
-  base = true_chance(:exposure, slots, category.ads, weights, promise.versus)
+  given = true_chance(:exposure, slots, ads, weights, promise.tier)
+  base = true_chance(:exposure, slots, ads, weights, promise.versus)
   is_met = given.top * base.bottom * 1_000_000_000 >= promise.times.units * base.top * given.bottom
   if given.top > 0 and is_met { :kept } else { :broken }
 }
 
 pub spec fn keeps_all_in(site: Site, category: Category, weights: [Weight]) -> Bool {
   every promise in site.promises {
-    true_verdict(site.slots, category, weights, promise) is not :broken
+    true_verdict(site.slots, category.ads, weights, promise) is not :broken
   }
 }
 
@@ -99,18 +99,18 @@ pub fn assess(site: Site, category: Category, weights: [Weight]) -> Assessment {
   claim rotation.are_true(result.chances, site.slots, category.ads, weights)
   claim result.verdicts.size == site.promises.size
   claim every at, promise in site.promises {
-    result.verdicts[at] == true_verdict(site.slots, category, weights, promise)
+    result.verdicts[at] == true_verdict(site.slots, category.ads, weights, promise)
   }
 
   chances = rotation.chances(site.slots, category.ads, weights)
   var verdicts = List<Verdict>()
   for at, promise in site.promises {
     invariant verdicts.size == at and every done in 0..at {
-      verdicts[done] == true_verdict(site.slots, category, weights, site.promises[done])
+      verdicts[done] == true_verdict(site.slots, category.ads, weights, site.promises[done])
     }
 
     found = verdict(promise, chances)
-    prove found == true_verdict(site.slots, category, weights, promise) by {
+    prove found == true_verdict(site.slots, category.ads, weights, promise) by {
       if chances[promise.tier] is some(mine) and chances[promise.versus] is some(theirs) {
         compares_alike(
           mine.exposure,

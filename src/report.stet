@@ -56,7 +56,7 @@ data Ruling { category: Text, promise: Promise, is_kept: Bool }
 data Outcome { ruling: Ruling, multiple: Text? }
 
 spec fn true_rulings_in(site: Site, category: Category, offered: [Promise]) -> [Ruling] {
-  offered.flat_map(promise => match true_verdict(site.slots, category, site.weights, promise) {
+  offered.flat_map(promise => match true_verdict(site.slots, category.ads, site.weights, promise) {
     :kept => [Ruling { category: category.name, promise, is_kept: true }]
     :broken => [Ruling { category: category.name, promise, is_kept: false }]
     :does_not_apply => []
@@ -78,7 +78,7 @@ fn outcomes_in(
 ) -> List<Outcome> {
   proved require assessment.verdicts.size == site.promises.size
     and every at, promise in site.promises {
-      assessment.verdicts[at] == true_verdict(site.slots, category, site.weights, promise)
+      assessment.verdicts[at] == true_verdict(site.slots, category.ads, site.weights, promise)
     }
 
   claim rulings_of(result) == true_rulings_in(site, category, site.promises)
