@@ -84,13 +84,18 @@ fn modeled_outcome(site: Site, promise: Promise, buyer: Ad, other: Ad, is_exact:
   "{given} ({promise.times.text().without_trailing_zeros()}x promised)"
 }
 
+fn modeled_length(length: Int) -> Text {
+  if length == 1 { "1 slot" } else { "{length} slots" }
+}
+
 // What `check` should do by the model, leaving out the spaces that line up its output.
 fn modeled_check(site: Site, is_exact: Bool) -> CommandResult {
   var lines = List<Text>(), broken = List<Text>(), applying = 0
   for category in site.categories {
-    ads = model.one_ad_per_tier(site.slots, category.ads, site.weights)
-    filled = min(site.slots.size, category.ads.sum())
-    lines.push("{category.name}: {filled} of {site.slots.size} slots filled")
+    ads = model.ads_in(site, category, site.weights)
+    length = model.strip_in(site, category).size
+    filled = min(length, category.ads.sum())
+    lines.push("{category.name}: {filled} of {modeled_length(length)} filled")
     lines.push(if ads.is_empty() { "no ads" } else { "tier weight ads appears exposure" })
     for ad in ads {
       figures = "{modeled_chance(ad.appearance, is_exact)} {modeled_chance(ad.exposure, is_exact)}"
@@ -134,6 +139,7 @@ test "check prints just what the model gives, and exits by its verdicts" with sc
   // The promises are only just kept in the first category, or else in all of them.
   var rng = random.new(u64(each(0..3)))
   var site = samples.site(edit rng, shape)
+  if each(false, true) { samples.add_own_settings(edit rng, edit site) }
   fitted = Site { ..site, categories: site.categories[..each(1, shape.categories)] }
   site.promises = samples.tightest_promises(fitted, site.weights)
 

@@ -125,8 +125,17 @@ pub fn one_ad_per_tier(slots: [Slot], counts: [AdCount], weights: [Weight]) -> L
   ads
 }
 
+pub fn strip_in(site: Site, category: Category) -> List<Slot> {
+  List.filled_by(category.own_length else site.slots.size, at => site.slots[at])
+}
+
+// Returns one ad of each tier that has any in the category.
+pub fn ads_in(site: Site, category: Category, weights: [Weight]) -> List<Ad> {
+  one_ad_per_tier(strip_in(site, category), category.ads, weights)
+}
+
 pub fn keeps_promises(site: Site, category: Category, weights: [Weight]) -> Bool {
-  are_kept(site.promises, every_ad(site.slots, category.ads, weights))
+  are_kept(site.promises, every_ad(strip_in(site, category), category.ads, weights))
 }
 
 // Compares every buyer's ad with every ad of the other tier.

@@ -25,10 +25,18 @@ pub spec fn true_verdict(
   if given.top > 0 and is_met { :kept } else { :broken }
 }
 
+// The same, on a category's own strip.
+pub spec fn verdict_in(
+  site: Site,
+  category: Category,
+  weights: [Weight],
+  promise: Promise,
+) -> Verdict {
+  true_verdict(category.true_strip(site.slots), category.ads, weights, promise)
+}
+
 pub spec fn keeps_all_in(site: Site, category: Category, weights: [Weight]) -> Bool {
-  every promise in site.promises {
-    true_verdict(site.slots, category.ads, weights, promise) is not :broken
-  }
+  every promise in site.promises { verdict_in(site, category, weights, promise) is not :broken }
 }
 
 // Says that `given` is at least `times` times `base`, with the denominators multiplied out.
@@ -96,28 +104,29 @@ proof fn compares_alike(
 pub data Assessment { chances: List<Chances?>, verdicts: List<Verdict> }
 
 pub fn assess(site: Site, category: Category, weights: [Weight]) -> Assessment {
-  claim rotation.are_true(result.chances, site.slots, category.ads, weights)
+  claim rotation.are_true(result.chances, category.true_strip(site.slots), category.ads, weights)
   claim result.verdicts.size == site.promises.size
   claim every at, promise in site.promises {
-    result.verdicts[at] == true_verdict(site.slots, category.ads, weights, promise)
+    result.verdicts[at] == verdict_in(site, category, weights, promise)
   }
 
-  chances = rotation.chances(site.slots, category.ads, weights)
+  slots = category.strip(site.slots)
+  chances = rotation.chances(slots, category.ads, weights)
   var verdicts = List<Verdict>()
   for at, promise in site.promises {
     invariant verdicts.size == at and every done in 0..at {
-      verdicts[done] == true_verdict(site.slots, category.ads, weights, site.promises[done])
+      verdicts[done] == true_verdict(slots, category.ads, weights, site.promises[done])
     }
 
     found = verdict(promise, chances)
-    prove found == true_verdict(site.slots, category.ads, weights, promise) by {
+    prove found == true_verdict(slots, category.ads, weights, promise) by {
       if chances[promise.tier] is some(mine) and chances[promise.versus] is some(theirs) {
         compares_alike(
           mine.exposure,
-          true_chance(:exposure, site.slots, category.ads, weights, promise.tier),
+          true_chance(:exposure, slots, category.ads, weights, promise.tier),
           promise.times,
           theirs.exposure,
-          true_chance(:exposure, site.slots, category.ads, weights, promise.versus),
+          true_chance(:exposure, slots, category.ads, weights, promise.versus),
         )
       }
     }

@@ -2,7 +2,7 @@
 import printf
 import unicode
 import ./fraction { Fraction }
-import ./promises { Assessment, true_verdict }
+import ./promises { Assessment, verdict_in }
 import ./region { Range }
 import ./rotation { Chances }
 import ./search { keeps_every_promise }
@@ -56,7 +56,7 @@ data Ruling { category: Text, promise: Promise, is_kept: Bool }
 data Outcome { ruling: Ruling, multiple: Text? }
 
 spec fn true_rulings_in(site: Site, category: Category, offered: [Promise]) -> [Ruling] {
-  offered.flat_map(promise => match true_verdict(site.slots, category.ads, site.weights, promise) {
+  offered.flat_map(promise => match verdict_in(site, category, site.weights, promise) {
     :kept => [Ruling { category: category.name, promise, is_kept: true }]
     :broken => [Ruling { category: category.name, promise, is_kept: false }]
     :does_not_apply => []
@@ -78,7 +78,7 @@ fn outcomes_in(
 ) -> List<Outcome> {
   proved require assessment.verdicts.size == site.promises.size
     and every at, promise in site.promises {
-      assessment.verdicts[at] == true_verdict(site.slots, category.ads, site.weights, promise)
+      assessment.verdicts[at] == verdict_in(site, category, site.weights, promise)
     }
 
   claim rulings_of(result) == true_rulings_in(site, category, site.promises)
@@ -140,9 +140,9 @@ fn section(
   outcomes: [Outcome],
   notation: Notation,
 ) -> Text {
-  filled = rotation.filled_slots(site.slots, category.ads)
-  var text =
-    "{shown(category.name)}: {filled} of {site.slots.size.with_noun("slot", "slots")} filled\n"
+  slots = category.strip(site.slots)
+  filled = rotation.filled_slots(slots, category.ads)
+  var text = "{shown(category.name)}: {filled} of {slots.size.with_noun("slot", "slots")} filled\n"
   text.add(indented(chances_table(site, category, chances, notation)))
   for outcome in outcomes { text.add(outcome.labeled(site)) }
 

@@ -60,6 +60,14 @@ pub fn site(edit rng: Rng, shape: Shape) -> Site {
   }
 }
 
+// Gives about half of the categories their own length.
+pub fn add_own_settings(edit rng: Rng, edit changed: Site) {
+  slot_count = changed.slots.size
+  for edit category in changed.categories {
+    if slot_count > 0 and rng.below(2) == 0 { category.own_length = rng.between(1, slot_count) }
+  }
+}
+
 // Returns the most that these weights give `tier` over `versus`, to the last place that a promise
 // can have. Returns none if that isn't a multiple which could be promised.
 fn most_given(ads: [model.Ad], tier: Size, versus: Size) -> Int? {
@@ -72,7 +80,7 @@ fn most_given(ads: [model.Ad], tier: Size, versus: Size) -> Int? {
 // Returns promises that these weights only just keep in every category: the most that they give
 // each tier over the one before it, and the other way around. Few other weights keep them all.
 pub fn tightest_promises(site: Site, chosen: [Weight]) -> List<Promise> {
-  modeled = site.categories.map(category => model.one_ad_per_tier(site.slots, category.ads, chosen))
+  modeled = site.categories.map(category => model.ads_in(site, category, chosen))
   var promises = List<Promise>()
   for upper in 1..site.tiers.size {
     for (tier, versus) in [(upper, upper - 1), (upper - 1, upper)] {
@@ -106,7 +114,8 @@ pub fn to_json(written: Site) -> Text {
 
   categories = written.categories.map(category => {
     counts = List.filled_by(names.size, tier => "{names[tier]}: {category.ads[tier]}").reversed()
-    "\{\"name\": {json.quote(category.name)}, \"ads\": \{{counts.join(", ")}}}"
+    length = category.own_length.map(own => ", \"slots\": {own}") else ""
+    "\{\"name\": {json.quote(category.name)}, \"ads\": \{{counts.join(", ")}}{length}}"
   })
 
   lists = [("tiers", tiers), ("promises", promises), ("slots", slots), ("categories", categories)]

@@ -155,28 +155,32 @@ proof fn lower_wins_tie(tier: Int, a: [Weight], b: [Weight]) {
   if tier < a.size and a[tier] == b[tier] { lower_wins_tie(tier + 1, a, b) }
 }
 
-spec fn estimates_a_category(estimator: Estimator, site: Site) -> Bool {
-  estimator.slots == site.slots
-    and any category in site.categories { category.ads == estimator.ads }
+// A category that has broken a promise, and so may well rule out other sets too.
+data Obstacle { category: Category, estimator: Estimator }
+
+spec fn Obstacle.belongs_to(self, site: Site) -> Bool {
+  site.categories.has(@category)
+    and @estimator.slots == @category.true_strip(site.slots)
+    and @estimator.ads == @category.ads
 }
 
 // Returns true only if no set in the region keeps every promise.
-fn is_ruled_out(site: Site, obstacle: Estimator, region: Region) -> Bool {
-  proved require estimates_a_category(obstacle, site)
+fn is_ruled_out(site: Site, obstacle: Obstacle, region: Region) -> Bool {
+  proved require obstacle.belongs_to(site)
   claim every set: List<Weight> {
     if result and region.has(set) { not keeps_every_promise(site, set) }
   }
 
-  obstacle.rules_out(site.promises, region)
+  obstacle.estimator.rules_out(site.promises, region)
 }
 
 type Search {
   site: read Site,
   categories: List<Category>,  // in the order in which they'll be checked exactly
-  obstacles: List<Estimator>,  // for the categories that have broken a promise, the latest first
+  obstacles: List<Obstacle>,   // the latest first
 }
   claim is_permutation(@categories, @site.categories)
-  claim every obstacle in @obstacles { estimates_a_category(obstacle, @site) }
+  claim every obstacle in @obstacles { obstacle.belongs_to(@site) }
   claim every method { @site == old @site }
 
 // Says whether the weights keep every promise. If not, the first obstacle is one that they fail.
@@ -192,8 +196,9 @@ fn Search.accepts(edit self, weights: [Weight]) -> Bool {
   at = @categories.find_where(each => not promises.are_kept_in(@site, each, weights))
     else return true
   category = @categories[at]
-  @obstacles.retain(each => each.ads != category.ads)
-  @obstacles.insert(0, Estimator(@site.slots, category.ads))
+  @obstacles.retain(each => each.category != category)
+  estimator = Estimator(category.strip(@site.slots), category.ads)
+  @obstacles.insert(0, Obstacle { category, estimator })
 
   // Carry on from here next time, since the earlier categories will most likely pass again.
   @categories.rotate_left(at + 1)
@@ -202,7 +207,7 @@ fn Search.accepts(edit self, weights: [Weight]) -> Bool {
 
 // Returns the tier whose range it helps most to halve, or none if the region is a single set.
 // A tier's weight makes no difference to an obstacle that has no ads of it.
-fn tier_to_halve(region: Region, obstacle: Estimator) -> Size? {
+fn tier_to_halve(region: Region, obstacle: Obstacle) -> Size? {
   claim if result is none {
     every range in region.ranges { range.low == range.high }
   }
@@ -210,7 +215,7 @@ fn tier_to_halve(region: Region, obstacle: Estimator) -> Size? {
   List<Size>
     .filled_by(region.ranges.size, tier => tier)
     .filter(tier => region.ranges[tier].low < region.ranges[tier].high)
-    .max_by(tier => (obstacle.ads[tier] > 0, region.ranges[tier].spread()))
+    .max_by(tier => (obstacle.category.ads[tier] > 0, region.ranges[tier].spread()))
 }
 
 // Returns the weights that keep every promise with the least total change from today's. A tie goes

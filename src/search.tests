@@ -63,6 +63,12 @@ fn nearest_by_model(site: Site, range: Range) -> List<Weight>? {
   none
 }
 
+fn hopeless_by_model(site: Site, range: Range) -> List<Text> {
+  site.categories
+    .filter(category => nearest_by_model(Site { ..site, categories: [category] }, range) is none)
+    .map(category => copy category.name)
+}
+
 type Low = Int where 1 <= it <= 2
 type Width = Int where 0 <= it <= 3
 
@@ -84,10 +90,21 @@ test "names just the categories that the model can't satisfy alone" (
   set_time_limit(120s)
   site = small.site()
   range = Range { low, high: low + width }
-  hopeless = site.categories.filter(
-    category => nearest_by_model(Site { ..site, categories: [category] }, range) is none
-  )
-  expect hopeless_categories(site, range) == hopeless.map(category => category.name)
+  expect hopeless_categories(site, range) == hopeless_by_model(site, range)
+}
+
+test "both hold where categories have their own settings" (
+  small: SmallSite,
+  seed: u64,
+  low: Low,
+  width: Width,
+) {
+  set_time_limit(120s)
+  var rng = random.new(seed), site = small.site()
+  samples.add_own_settings(edit rng, edit site)
+  range = Range { low, high: low + width }
+  expect find_weights(site, range) == nearest_by_model(site, range)
+  expect hopeless_categories(site, range) == hopeless_by_model(site, range)
 }
 
 test "so it is with larger sites and wider ranges" {
@@ -111,15 +128,14 @@ test "so it is with larger sites and wider ranges" {
   // follow.
   var rng = random.new(u64(each(0..3)))
   var site = samples.site(edit rng, shape)
+  if each(false, true) { samples.add_own_settings(edit rng, edit site) }
   fitted = Site { ..site, categories: site.categories[..each(1, shape.categories)] }
   chosen = samples.weights(edit rng, shape.tiers, range.low, range.high)
   site.promises = samples.tightest_promises(fitted, chosen)
 
   sets = sets_in_order(site, range)
   satisfying = site.categories.map(category => {
-    sets.filter(
-      set => model.are_kept(site.promises, model.one_ad_per_tier(site.slots, category.ads, set))
-    )
+    sets.filter(set => model.are_kept(site.promises, model.ads_in(site, category, set)))
   })
 
   nearest = sets.filter(set => satisfying.all(found => found.has(set))).first()
@@ -150,16 +166,14 @@ test "where the range is too wide for the model, weights that were planted in it
 
   var rng = random.new(u64(each(0..3)))
   var site = samples.site(edit rng, shape)
+  if each(false, true) { samples.add_own_settings(edit rng, edit site) }
   planted = samples.weights(edit rng, shape.tiers, range.low, range.high)
   site.promises = samples.tightest_promises(site, planted)
 
   found = find_weights(site, range) else panic("{planted} would do")
   expect total_change(site, found) <= total_change(site, planted)
   expect site.categories.all(
-    category => model.are_kept(
-      site.promises,
-      model.one_ad_per_tier(site.slots, category.ads, found),
-    )
+    category => model.are_kept(site.promises, model.ads_in(site, category, found))
   )
   expect hopeless_categories(site, range).is_empty()
 }
@@ -211,9 +225,6 @@ test "weights that are far from today's are found promptly" {
   found = find_weights(site, Range { low: 1, high: 1_000_000 }) else panic("{planted} would do")
   expect total_change(site, found) <= total_change(site, planted)
   expect site.categories.all(
-    category => model.are_kept(
-      site.promises,
-      model.one_ad_per_tier(site.slots, category.ads, found),
-    )
+    category => model.are_kept(site.promises, model.ads_in(site, category, found))
   )
 }

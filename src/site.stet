@@ -17,7 +17,24 @@ pub const once: Multiple = 1
 // In every category, an ad of `tier` gets at least `times` the exposure of an ad of `versus`.
 pub data Promise { tier: Size, times: Multiple, versus: Size }
 
-pub data Category { name: Text, ads: List<AdCount> }
+pub type SlotCount = Int where it >= 1
+
+pub data Category {
+  name: Text,
+  ads: List<AdCount>,
+  own_length: SlotCount? = none,  // its strip is only this many of the site's slots
+}
+
+pub spec fn Category.true_strip(self, slots: [Slot]) -> [Slot] {
+  if @own_length is some(length) and length < slots.size { slots[..length] } else { slots }
+}
+
+// Returns those of the site's slots that this category has.
+pub fn Category.strip(self, slots: [Slot]) -> [Slot] {
+  claim result == @true_strip(slots)
+
+  slots[..(@own_length else slots.size)]
+}
 
 pub data Site {
   tiers: List<Text>,

@@ -1,6 +1,6 @@
 // Reads a site from its JSON file, where tiers go by name.
 import json { Json }
-import ./site { AdCount, Category, Multiple, Promise, Site, Slot, Visibility, Weight }
+import ./site { AdCount, Category, Multiple, Promise, Site, Slot, SlotCount, Visibility, Weight }
 
 // What's wrong with the file, and where.
 pub data Invalid { message: Text }
@@ -10,7 +10,9 @@ type Name = Text where not it.is_blank(), "can't be blank"
 data TierEntry { name: Name, weight: Weight }
 data PromiseEntry { tier: Text, times: Multiple, versus: Text }
 data SlotEntry { visibility: Visibility = 1, reserved_for: List<Text>? }
-data CategoryEntry { name: Name, ads: Map<Text, AdCount> }
+data CategoryEntry { name: Name, ads: Map<Text, AdCount>, slots: SlotCount? }
+
+CategoryEntry is Json { null_is_none = false }
 
 data SiteFile is Json {
   tiers: List<TierEntry>,
@@ -59,10 +61,15 @@ fn read_slot(entry: SlotEntry, tiers: [Text], place: Str) -> Slot {
   }
 }
 
-fn read_category(entry: CategoryEntry, tiers: [Text], place: Str) -> Category {
+fn read_category(entry: CategoryEntry, tiers: [Text], slot_count: Size, place: Str) -> Category {
   var ads = List<AdCount>.filled(tiers.size, 0)
   for name, count in entry.ads { ads[find_tier(tiers, name, "{place}.ads")] = count }
-  Category { name: entry.name, ads }
+
+  if entry.slots is some(length) and length > slot_count {
+    fail invalid("{place}.slots", "must be at most {slot_count}, the site's number of slots")
+  }
+
+  Category { name: entry.name, ads, own_length: entry.slots }
 }
 
 pub fn parse(source: [u8]) -> Site {
@@ -79,7 +86,7 @@ pub fn parse(source: [u8]) -> Site {
     }),
     slots: List.filled_by(file.slots.size, at => read_slot(file.slots[at], tiers, "slots[{at}]")),
     categories: List.filled_by(file.categories.size, at => {
-      read_category(file.categories[at], tiers, "categories[{at}]")
+      read_category(file.categories[at], tiers, file.slots.size, "categories[{at}]")
     }),
   }
 }

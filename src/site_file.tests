@@ -39,6 +39,9 @@ test "a large site reads back as it was written" (seed: u64) {
   }
 
   expect parse(samples.to_json(site)) == site
+
+  samples.add_own_settings(edit rng, edit site)
+  expect parse(samples.to_json(site)) == site
 }
 
 // Returns the complaint about the sample after this change to it.
@@ -72,6 +75,17 @@ test "numbers have to be in range, and are never rounded" {
   expect complaint("0.1", "1.1") == `"slots[1].visibility": must be 0 to 1`
   expect complaint("0.1", "0.1234567890123456789")
     == `"slots[1].visibility": must have at most 18 digits after the point`
+}
+
+// Returns the complaint about the sample once its first category has this field too.
+fn field_complaint(field: Str) -> Text { complaint(`"Autos"`, `"Autos", ` + field) }
+
+test "a category's length is a whole number from 1 to the site's number of slots" {
+  expect field_complaint(each(`"slots": 1`, `"slots": 2`)) == "none"
+  expect field_complaint(`"slots": 3`)
+    == `"categories[0].slots": must be at most 2, the site's number of slots`
+  expect field_complaint(`"slots": ` + each("0", "-1", "1.5", "null", `"1"`, "[]"))
+    .starts_with(`"categories[0].slots": `)
 }
 
 test "a misspelled or repeated field is refused" {
