@@ -284,3 +284,128 @@ test "a reader that goes away ends the tool with 141" with scenarios {
     expect process.wait_for_exit(1m) == 141
   })
 }
+
+// The rest are the owner's own cases.
+
+const two_tiers = concat([
+  `"tiers": [{"name": "básico", "weight": 1}, {"name": "oro", "weight": 5}],`,
+  `"promises": [{"tier": "oro", "times": 5, "versus": "básico"}]`,
+])
+
+const three_tiers = concat([
+  `"tiers": [{"name": "básico", "weight": 1}, {"name": "plata", "weight": 3},`,
+  `          {"name": "oro", "weight": 5}],`,
+  `"promises": [{"tier": "plata", "times": 3, "versus": "básico"},`,
+  `             {"tier": "oro", "times": 5, "versus": "básico"}]`,
+])
+
+const open_slots = `[{"visibility": 1}, {"visibility": 0.8}, {"visibility": 0.5}]`
+
+const reserved_slots =
+  `[{"reserved_for": ["oro"]}, {"visibility": 0.8}, {"visibility": 0.6}, {"visibility": 0.35}]`
+
+fn site_with(tiers: [u8], slots: Str, categories: [Str]) -> List<u8> {
+  concat([`{`, tiers, `, "slots": `, slots, `, "categories": [`, categories.join(", "), `]}`])
+}
+
+test "check uses each category's own weights and length" with scenarios {
+  input = site_with(two_tiers, reserved_slots, [
+    `{"name": "Autos", "ads": {"básico": 3, "oro": 1}, "slots": 2}`,
+    `{"name": "Botes", "ads": {"básico": 2, "oro": 2}, "slots": 2, "weights": {"oro": 9}}`,
+    `{"name": "Arte", "ads": {"básico": 1, "oro": 1}}`,
+  ])
+  expected = """
+    Autos: 2 of 2 slots filled
+      tier    weight  ads  appears  exposure
+      básico       1    3      1/3      4/15
+      oro          5    1        1         1
+      BROKEN: oro gets 15/4x the exposure of básico (5x promised)
+
+    Botes: 2 of 2 slots filled
+      tier    weight  ads  appears  exposure
+      básico       1    2     1/11      4/55
+      oro          9    2    10/11    91/110
+      kept:   oro gets 91/8x the exposure of básico (5x promised)
+
+    Arte: 2 of 4 slots filled
+      tier    weight  ads  appears  exposure
+      básico       1    1        1       4/5
+      oro          5    1        1         1
+      BROKEN: oro gets 5/4x the exposure of básico (5x promised)
+
+    Broken promises (2 of 3):
+      Autos: oro gets 15/4x the exposure of básico (5x promised)
+      Arte: oro gets 5/4x the exposure of básico (5x promised)
+
+    """
+  with_tool(() => {
+    expect run_command("check - --exact", input: input)
+      == CommandResult { exit_code: 1, stdout: expected }
+  })
+}
+
+test "search proposes only shared weights, and leaves a category's own settings alone"
+    with scenarios {
+  input = site_with(three_tiers, open_slots, [
+    `{"name": "Autos", "ads": {"básico": 120, "plata": 14, "oro": 6}}`,
+    `{"name": "Mascotas", "ads": {"básico": 6, "plata": 1, "oro": 1}, "slots": 2, "weights": {"oro": 20}}`,
+  ])
+  expected = """
+    The nearest weights from 1 to 10 that keep every promise:
+      tier    today  proposed
+      básico      1         1
+      plata       3         4
+      oro         5         6
+
+    Autos: 3 of 3 slots filled
+      tier    weight  ads  appears  exposure
+      básico       1  120  1.4264%   1.0916%
+      plata        4   14  5.6231%   4.3173%
+      oro          6    6  8.3511%   6.4257%
+      kept:   plata gets 3.9547x the exposure of básico (3x promised)
+      kept:   oro gets 5.8860x the exposure of básico (5x promised)
+
+    Mascotas: 2 of 2 slots filled
+      tier    weight  ads   appears  exposure
+      básico       1    6  11.0875%   9.5366%
+      plata        4    1  42.7586%  36.8735%
+      oro         20    1  90.7161%  85.9062%
+      kept:   plata gets 3.8664x the exposure of básico (3x promised)
+      kept:   oro gets 9.0079x the exposure of básico (5x promised)
+
+    Every promise is kept.
+
+    """
+  with_tool(() => {
+    expect run_command("search - --max 10", input: input) == CommandResult { stdout: expected }
+  })
+}
+
+test "search counts a category that has all its own weights" with scenarios {
+  input = site_with(two_tiers, open_slots, [
+    `{"name": "Autos", "ads": {"básico": 120, "oro": 6}}`,
+    `{"name": "Botes", "ads": {"básico": 30, "oro": 2}, "weights": {"básico": 1, "oro": 4}}`,
+  ])
+  expected = """
+    No weights from 1 to 10 keep every promise.
+    These categories can't be satisfied even alone:
+      Botes
+
+    """
+  with_tool(() => {
+    expect run_command("search - --max 10", input: input)
+      == CommandResult { exit_code: 1, stdout: expected }
+  })
+}
+
+test "a category can't have more slots than the site" with scenarios {
+  input = site_with(two_tiers, open_slots, [
+    `{"name": "Autos", "ads": {"básico": 120, "oro": 6}, "slots": 4}`,
+  ])
+  with_tool(() => {
+    expect run_command("check -", input: input) == CommandResult {
+      exit_code: 2,
+      stderr: "exposure: -: \"categories[0].slots\": must be at most 3, the site's number of slots\n",
+    }
+  })
+}

@@ -129,13 +129,25 @@ pub fn strip_in(site: Site, category: Category) -> List<Slot> {
   List.filled_by(category.own_length else site.slots.size, at => site.slots[at])
 }
 
-// Returns one ad of each tier that has any in the category.
-pub fn ads_in(site: Site, category: Category, weights: [Weight]) -> List<Ad> {
-  one_ad_per_tier(strip_in(site, category), category.ads, weights)
+pub fn weights_in(category: Category, shared: [Weight]) -> List<Weight> {
+  var weights = copy shared
+  for tier, own in category.own_weights {
+    if own is some(weight) { weights[tier] = weight }
+  }
+
+  weights
 }
 
-pub fn keeps_promises(site: Site, category: Category, weights: [Weight]) -> Bool {
-  are_kept(site.promises, every_ad(strip_in(site, category), category.ads, weights))
+// Returns one ad of each tier that has any in the category.
+pub fn ads_in(site: Site, category: Category, shared: [Weight]) -> List<Ad> {
+  one_ad_per_tier(strip_in(site, category), category.ads, weights_in(category, shared))
+}
+
+pub fn keeps_promises(site: Site, category: Category, shared: [Weight]) -> Bool {
+  are_kept(
+    site.promises,
+    every_ad(strip_in(site, category), category.ads, weights_in(category, shared)),
+  )
 }
 
 // Compares every buyer's ad with every ad of the other tier.
@@ -207,7 +219,11 @@ pub fn SmallSite.site(self) -> Site {
     }),
     slots: slots_of(@strip),
     categories: List.filled_by(@categories.size, at => {
-      Category { name: "category {at}", ads: @categories[at].map(count => count) }
+      Category {
+        name: "category {at}",
+        ads: @categories[at].map(count => count),
+        own_weights: [none, none, none],
+      }
     }),
   }
 }

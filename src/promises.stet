@@ -25,18 +25,23 @@ pub spec fn true_verdict(
   if given.top > 0 and is_met { :kept } else { :broken }
 }
 
-// The same, on a category's own strip.
+// The same, by a category's own strip and weights, and the shared weights for its other tiers.
 pub spec fn verdict_in(
   site: Site,
   category: Category,
-  weights: [Weight],
+  shared: [Weight],
   promise: Promise,
 ) -> Verdict {
-  true_verdict(category.true_strip(site.slots), category.ads, weights, promise)
+  true_verdict(
+    category.true_strip(site.slots),
+    category.ads,
+    category.true_weights(shared),
+    promise,
+  )
 }
 
-pub spec fn keeps_all_in(site: Site, category: Category, weights: [Weight]) -> Bool {
-  every promise in site.promises { verdict_in(site, category, weights, promise) is not :broken }
+pub spec fn keeps_all_in(site: Site, category: Category, shared: [Weight]) -> Bool {
+  every promise in site.promises { verdict_in(site, category, shared, promise) is not :broken }
 }
 
 // Says that `given` is at least `times` times `base`, with the denominators multiplied out.
@@ -103,14 +108,20 @@ proof fn compares_alike(
 // One category's chances for each tier, and its verdict for each of the site's promises.
 pub data Assessment { chances: List<Chances?>, verdicts: List<Verdict> }
 
-pub fn assess(site: Site, category: Category, weights: [Weight]) -> Assessment {
-  claim rotation.are_true(result.chances, category.true_strip(site.slots), category.ads, weights)
+pub fn assess(site: Site, category: Category, shared: [Weight]) -> Assessment {
+  claim rotation.are_true(
+    result.chances,
+    category.true_strip(site.slots),
+    category.ads,
+    category.true_weights(shared),
+  )
   claim result.verdicts.size == site.promises.size
   claim every at, promise in site.promises {
-    result.verdicts[at] == verdict_in(site, category, weights, promise)
+    result.verdicts[at] == verdict_in(site, category, shared, promise)
   }
 
   slots = category.strip(site.slots)
+  weights = category.weights(shared)
   chances = rotation.chances(slots, category.ads, weights)
   var verdicts = List<Verdict>()
   for at, promise in site.promises {
@@ -137,8 +148,8 @@ pub fn assess(site: Site, category: Category, weights: [Weight]) -> Assessment {
   Assessment { chances, verdicts }
 }
 
-pub fn are_kept_in(site: Site, category: Category, weights: [Weight]) -> Bool {
-  claim result == keeps_all_in(site, category, weights)
+pub fn are_kept_in(site: Site, category: Category, shared: [Weight]) -> Bool {
+  claim result == keeps_all_in(site, category, shared)
 
-  not assess(site, category, weights).verdicts.has(:broken)
+  not assess(site, category, shared).verdicts.has(:broken)
 }

@@ -1,5 +1,5 @@
 // Many sets of weights at once, so that a search can deal with them together.
-import ./site { Weight }
+import ./site { Category, Weight }
 
 // The weights from `low` to `high`, including both.
 pub data Range { low: Weight, high: Weight } where low <= high
@@ -20,6 +20,23 @@ pub fn Region.only(set: [Weight]) -> Region {
   claim result.has(set)
 
   Region { ranges: set.map(weight => Range { low: weight, high: weight }) }
+}
+
+// Returns the sets that a category draws by while the shared weights are in this region.
+pub fn Region.as_used_by(self, category: Category) -> Region {
+  claim every set: List<Weight> {
+    if @has(set) { result.has(category.true_weights(set)) }
+  }
+
+  ranges = List.filled_by(@ranges.size, tier => {
+    if category.own_weights[tier] is some(own) {
+      Range { low: own, high: own }
+    } else {
+      @ranges[tier]
+    }
+  })
+
+  Region { ranges }
 }
 
 // Returns the region's set that takes the least change from `today`.

@@ -33,12 +33,13 @@ fn shown(name: Str) -> Text { printf.replace_control_chars(name) }
 fn indented(lines: Str) -> Text { lines.lines().map(line => "  {line}\n").join("") }
 
 fn chances_table(site: Site, category: Category, chances: [Chances?], notation: Notation) -> Text {
+  weights = category.weights(site.weights)
   var rows: List<List<Text>> = [["tier", "weight", "ads", "appears", "exposure"]]
   for tier, name in site.tiers {
     ad = chances[tier] else continue
     rows.push([
       name,
-      "{site.weights[tier]}",
+      "{weights[tier]}",
       "{category.ads[tier]}",
       notation.chance(ad.appearance),
       notation.chance(ad.exposure),

@@ -48,7 +48,11 @@ pub fn site(edit rng: Rng, shape: Shape) -> Site {
   var slots = List<Slot>(), categories = List<Category>()
   for _ in 0..shape.slots { slots.push(slot(edit rng, shape.tiers)) }
   for at in 0..shape.categories {
-    categories.push(Category { name: "category {at}", ads: ads(edit rng, shape) })
+    categories.push(Category {
+      name: "category {at}",
+      ads: ads(edit rng, shape),
+      own_weights: List.filled(shape.tiers, none),
+    })
   }
 
   Site {
@@ -60,11 +64,14 @@ pub fn site(edit rng: Rng, shape: Shape) -> Site {
   }
 }
 
-// Gives about half of the categories their own length.
+// Gives about half of the categories their own length, and a third of their tiers their own weight.
 pub fn add_own_settings(edit rng: Rng, edit changed: Site) {
   slot_count = changed.slots.size
   for edit category in changed.categories {
     if slot_count > 0 and rng.below(2) == 0 { category.own_length = rng.between(1, slot_count) }
+    for edit own in category.own_weights {
+      if rng.below(3) == 0 { own = rng.between(1, 12) }
+    }
   }
 }
 
@@ -114,8 +121,13 @@ pub fn to_json(written: Site) -> Text {
 
   categories = written.categories.map(category => {
     counts = List.filled_by(names.size, tier => "{names[tier]}: {category.ads[tier]}").reversed()
+    listed = List
+      .filled_by(names.size, tier => category.own_weights[tier].map(own => "{names[tier]}: {own}"))
+      .filter_map(member => member)
+      .join(", ")
+    own_weights = if listed.is_empty() { "" } else { ", \"weights\": \{{listed}}" }
     length = category.own_length.map(own => ", \"slots\": {own}") else ""
-    "\{\"name\": {json.quote(category.name)}, \"ads\": \{{counts.join(", ")}}{length}}"
+    "\{\"name\": {json.quote(category.name)}, \"ads\": \{{counts.join(", ")}}{own_weights}{length}}"
   })
 
   lists = [("tiers", tiers), ("promises", promises), ("slots", slots), ("categories", categories)]

@@ -1,6 +1,8 @@
 // Looks for whole-number weights that keep every promise. It keeps the sets that are still in
 // question as regions, and always turns to the one that comes nearest to today's weights. If that
 // region's nearest set won't do, the region is either ruled out as a whole or cut in two.
+//
+// These are the shared weights. A category's own weights and length stay as they are.
 import parallel
 import ./estimate { Estimator }
 import ./promises
@@ -164,14 +166,14 @@ spec fn Obstacle.belongs_to(self, site: Site) -> Bool {
     and @estimator.ads == @category.ads
 }
 
-// Returns true only if no set in the region keeps every promise.
+// Returns true only if no set in the region keeps every promise in the obstacle's category.
 fn is_ruled_out(site: Site, obstacle: Obstacle, region: Region) -> Bool {
   proved require obstacle.belongs_to(site)
   claim every set: List<Weight> {
-    if result and region.has(set) { not keeps_every_promise(site, set) }
+    if result and region.has(set) { not promises.keeps_all_in(site, obstacle.category, set) }
   }
 
-  obstacle.estimator.rules_out(site.promises, region)
+  obstacle.estimator.rules_out(site.promises, region.as_used_by(obstacle.category))
 }
 
 type Search {
@@ -186,6 +188,9 @@ type Search {
 // Says whether the weights keep every promise. If not, the first obstacle is one that they fail.
 fn Search.accepts(edit self, weights: [Weight]) -> Bool {
   claim result == keeps_every_promise(@site, weights)
+  claim if not result {
+    @obstacles.first() is some(first) and not promises.keeps_all_in(@site, first.category, weights)
+  }
 
   only = Region.only(weights)
   if @obstacles.find_where(each => is_ruled_out(@site, each, only)) is some(at) {
@@ -205,17 +210,22 @@ fn Search.accepts(edit self, weights: [Weight]) -> Bool {
   false
 }
 
-// Returns the tier whose range it helps most to halve, or none if the region is a single set.
-// A tier's weight makes no difference to an obstacle that has no ads of it.
-fn tier_to_halve(region: Region, obstacle: Obstacle) -> Size? {
+// Returns the tier whose range it helps most to halve, or none if the category draws by the same
+// weights all over the region. A tier's weight makes no difference where there are no ads of it.
+fn tier_to_halve(region: Region, category: Category) -> Size? {
   claim if result is none {
-    every range in region.ranges { range.low == range.high }
+    every tier, range in region.ranges {
+      range.low == range.high or category.own_weights.get(tier) is some(some(_))
+    }
   }
 
   List<Size>
     .filled_by(region.ranges.size, tier => tier)
-    .filter(tier => region.ranges[tier].low < region.ranges[tier].high)
-    .max_by(tier => (obstacle.category.ads[tier] > 0, region.ranges[tier].spread()))
+    .filter(
+      tier => region.ranges[tier].low < region.ranges[tier].high
+        and category.own_weights[tier] is none
+    )
+    .max_by(tier => (category.ads[tier] > 0, region.ranges[tier].spread()))
 }
 
 // Returns the weights that keep every promise with the least total change from today's. A tie goes
@@ -258,7 +268,7 @@ pub fn find_weights(site: Site, range: Range) -> List<Weight>? {
     }
 
     obstacle = search.obstacles[0]
-    tier = tier_to_halve(lead.region, obstacle) else continue
+    tier = tier_to_halve(lead.region, obstacle.category) else continue
     if is_ruled_out(site, obstacle, lead.region) { continue }
 
     (lower, upper) = lead.region.halves(tier)

@@ -10,7 +10,7 @@ fn two_tiers(times: Multiple, ads: List<AdCount>, weights: List<Weight>) -> Site
     weights,
     promises: [Promise { tier: 1, times, versus: 0 }],
     slots: [Slot { visibility: 1 }, Slot { visibility: 1 }],
-    categories: [Category { name: "Pets", ads }],
+    categories: [Category { name: "Pets", ads, own_weights: [none, none] }],
   }
 }
 
@@ -34,6 +34,18 @@ test "no weights help where every ad always appears" {
 test "a shortfall that's too small for a float isn't accepted" {
   site = two_tiers(3, [Int.max_value(), 2], [1, 3])
   expect find_weights(site, Range { low: 1, high: 4 }) == [1, 4]
+}
+
+test "a category's own weights stay fixed, even outside the range" {
+  var site = two_tiers(3, [100, 5], [9, 3])
+  site.categories[0].own_weights = [none, 20]
+  expect find_weights(site, Range { low: 1, high: 10 }) == [6, 3]
+}
+
+test "own weights that break a promise are refused promptly, however slight the shortfall" {
+  var site = two_tiers(3, [each(100, Int.max_value()), 2], [1, 9])
+  site.categories[0].own_weights = [1, 3]
+  expect find_weights(site, Range { low: 1, high: 1_000_000 }) is none
 }
 
 fn total_change(site: Site, set: [Weight]) -> Int {

@@ -22,7 +22,21 @@ pub type SlotCount = Int where it >= 1
 pub data Category {
   name: Text,
   ads: List<AdCount>,
+  own_weights: List<Weight?>,     // none for a tier that uses the shared weight
   own_length: SlotCount? = none,  // its strip is only this many of the site's slots
+}
+
+pub spec fn Category.true_weights(self, shared: [Weight]) -> [Weight] {
+  range_list(0, shared.size).map(tier => {
+    if @own_weights.get(tier) is some(some(own)) { own } else { shared[tier] }
+  })
+}
+
+// Returns the weights that this category draws by, if the shared ones are these.
+pub fn Category.weights(self, shared: [Weight]) -> List<Weight> {
+  claim result == @true_weights(shared)
+
+  List.filled_by(shared.size, tier => @own_weights[tier] else shared[tier])
 }
 
 pub spec fn Category.true_strip(self, slots: [Slot]) -> [Slot] {
@@ -38,7 +52,7 @@ pub fn Category.strip(self, slots: [Slot]) -> [Slot] {
 
 pub data Site {
   tiers: List<Text>,
-  weights: List<Weight>,  // the ones that are in use today
+  weights: List<Weight>,  // the shared ones that are in use today
   promises: List<Promise>,
   slots: List<Slot>,
   categories: List<Category>,

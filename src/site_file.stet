@@ -10,7 +10,13 @@ type Name = Text where not it.is_blank(), "can't be blank"
 data TierEntry { name: Name, weight: Weight }
 data PromiseEntry { tier: Text, times: Multiple, versus: Text }
 data SlotEntry { visibility: Visibility = 1, reserved_for: List<Text>? }
-data CategoryEntry { name: Name, ads: Map<Text, AdCount>, slots: SlotCount? }
+
+data CategoryEntry {
+  name: Name,
+  ads: Map<Text, AdCount>,
+  weights: Map<Text, Weight>?,
+  slots: SlotCount?,
+}
 
 CategoryEntry is Json { null_is_none = false }
 
@@ -65,11 +71,16 @@ fn read_category(entry: CategoryEntry, tiers: [Text], slot_count: Size, place: S
   var ads = List<AdCount>.filled(tiers.size, 0)
   for name, count in entry.ads { ads[find_tier(tiers, name, "{place}.ads")] = count }
 
+  var own_weights = List<Weight?>.filled(tiers.size, none)
+  for name, weight in entry.weights else Map() {
+    own_weights[find_tier(tiers, name, "{place}.weights")] = weight
+  }
+
   if entry.slots is some(length) and length > slot_count {
     fail invalid("{place}.slots", "must be at most {slot_count}, the site's number of slots")
   }
 
-  Category { name: entry.name, ads, own_length: entry.slots }
+  Category { name: entry.name, ads, own_weights, own_length: entry.slots }
 }
 
 pub fn parse(source: [u8]) -> Site {

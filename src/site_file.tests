@@ -16,8 +16,8 @@ test "reads every part of a site" {
     promises: [Promise { tier: 1, times: 2.5, versus: 0 }],
     slots: [Slot { visibility: 1, reserved_for: [1] }, Slot { visibility: 0.1 }],
     categories: [
-      Category { name: "Autos", ads: [40, 2] },
-      Category { name: "Teléfonos", ads: [0, 7] },
+      Category { name: "Autos", ads: [40, 2], own_weights: [none, none] },
+      Category { name: "Teléfonos", ads: [0, 7], own_weights: [none, none] },
     ],
   }
 }
@@ -86,6 +86,22 @@ test "a category's length is a whole number from 1 to the site's number of slots
     == `"categories[0].slots": must be at most 2, the site's number of slots`
   expect field_complaint(`"slots": ` + each("0", "-1", "1.5", "null", `"1"`, "[]"))
     .starts_with(`"categories[0].slots": `)
+}
+
+test "a category's weights are whole numbers from 1, for known tiers" {
+  expect field_complaint(each(`"weights": {}`, `"weights": {"gold": 1}`)) == "none"
+  expect field_complaint(`"weights": {"oro": 9}`)
+    == `"categories[0].weights": there's no tier named "oro"`
+
+  bad = each(
+    "null",
+    "[1, 9]",
+    `{"gold": 0}`,
+    `{"gold": 1.5}`,
+    `{"gold": null}`,
+    `{"gold": 2, "gold": 2}`,
+  )
+  expect field_complaint(`"weights": ` + bad).starts_with(`"categories[0].weights`)
 }
 
 test "a misspelled or repeated field is refused" {
