@@ -1,6 +1,7 @@
 // A slow and obvious version of the spec, for the tests to compare with. It follows every single ad
 // through every possible page, and shares no arithmetic or rule with the program.
 import big { Integer }
+import ./region { Range }
 import ./site { AdCount, Category, Multiple, Promise, Site, Slot, Visibility, Weight }
 
 // A fraction in lowest terms.
@@ -163,6 +164,60 @@ pub fn are_kept(promises: [Promise], ads: [Ad]) -> Bool {
   }
 
   true
+}
+
+pub fn total_change(site: Site, set: [Weight]) -> Int {
+  List.filled_by(set.size, tier => (set[tier] - site.weights[tier]).abs()).sum()
+}
+
+// Returns every set in the range, the nearest to today's first.
+pub fn sets_in_order(site: Site, range: Range) -> List<List<Weight>> {
+  var sets: List<List<Weight>> = [[]]
+  for _ in site.tiers {
+    var longer = List<List<Weight>>()
+    for set in sets {
+      for weight in range.low..=range.high { longer.push(set + [weight]) }
+    }
+
+    sets = longer
+  }
+
+  sets.sorted_by(set => total_change(site, set))
+}
+
+fn planned_category(site: Site, category: Category, range: Range, min_slots: Int) -> Category? {
+  today = weights_in(category, site.weights)
+  var trial = copy category
+  loop {
+    for set in sets_in_order(Site { ..site, weights: today }, range) {
+      trial.own_weights = set.map(weight => some(weight))
+      if are_kept(site.promises, ads_in(site, trial, site.weights)) {
+        return if set == today and trial.own_length == category.own_length {
+          category
+        } else {
+          trial
+        }
+      }
+    }
+
+    length = strip_in(site, trial).size
+    if length <= min_slots { return none }
+    trial.own_length = length - 1
+  }
+}
+
+// Returns the planned site, and the names of the categories that have no plan.
+pub fn planned_site(site: Site, range: Range, min_slots: Int) -> (Site, List<Text>) {
+  var planned = copy site, unplanned = List<Text>()
+  for at, category in site.categories {
+    if planned_category(site, category, range, min_slots) is some(found) {
+      planned.categories[at] = found
+    } else {
+      unplanned.push(category.name)
+    }
+  }
+
+  (planned, unplanned)
 }
 
 // The rest are generated inputs that are small enough for the model. There are three tiers.

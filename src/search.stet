@@ -35,7 +35,7 @@ spec fn wins_tie(tier: Int, a: [Weight], b: [Weight]) -> Bool {
   a[tier] < b[tier] or (a[tier] == b[tier] and wins_tie(tier + 1, a, b))
 }
 
-spec fn is_preferred(a: [Weight], b: [Weight], today: [Weight]) -> Bool {
+pub spec fn is_preferred(a: [Weight], b: [Weight], today: [Weight]) -> Bool {
   change_from(0, a, today) < change_from(0, b, today)
     or (change_from(0, a, today) == change_from(0, b, today) and wins_tie(0, a, b))
 }

@@ -1,5 +1,5 @@
 import random
-import ./model { SmallSite }
+import ./model { SmallSite, sets_in_order, total_change }
 import ./samples { Shape }
 import ./site { AdCount, Category, Multiple, Promise, Slot }
 
@@ -46,25 +46,6 @@ test "own weights that break a promise are refused promptly, however slight the 
   var site = two_tiers(3, [each(100, Int.max_value()), 2], [1, 9])
   site.categories[0].own_weights = [1, 3]
   expect find_weights(site, Range { low: 1, high: 1_000_000 }) is none
-}
-
-fn total_change(site: Site, set: [Weight]) -> Int {
-  List.filled_by(set.size, tier => (set[tier] - site.weights[tier]).abs()).sum()
-}
-
-// Returns every set in the range, the nearest to today's first.
-fn sets_in_order(site: Site, range: Range) -> List<List<Weight>> {
-  var sets: List<List<Weight>> = [[]]
-  for _ in site.tiers {
-    var longer = List<List<Weight>>()
-    for set in sets {
-      for weight in range.low..=range.high { longer.push(set + [weight]) }
-    }
-
-    sets = longer
-  }
-
-  sets.sorted_by(set => total_change(site, set))
 }
 
 fn nearest_by_model(site: Site, range: Range) -> List<Weight>? {

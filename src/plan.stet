@@ -1,0 +1,103 @@
+// Finds each category the longest strip on which its promises can be kept, and weights for it.
+import parallel
+import ./promises { true_verdict }
+import ./region { Range }
+import ./search
+import ./site { Category, Site, SlotCount, Weight }
+
+pub data Limits { range: Range, min_slots: SlotCount }
+
+spec fn length_of(category: Category, site: Site) -> Int { category.true_strip(site.slots).size }
+
+// Says that a plan may give the category this length and this set of weights, and that they keep
+// all its promises. It may always keep its present length.
+spec fn will_do(
+  site: Site,
+  category: Category,
+  limits: Limits,
+  length: Int,
+  set: [Weight],
+) -> Bool {
+  (length == length_of(category, site) or limits.min_slots <= length < length_of(category, site))
+    and set.size == site.weights.size
+    and limits.range.has_all(set)
+    and every promise in site.promises {
+      true_verdict(site.slots[..length], category.ads, set, promise) is not :broken
+    }
+}
+
+pub spec fn has_no_plan(site: Site, category: Category, limits: Limits) -> Bool {
+  every length: Int {
+    every set: List<Weight> { not will_do(site, category, limits, length, set) }
+  }
+}
+
+// Says that `planned` is the category with settings that will do, that no longer strip will, and
+// that no weights for its strip are nearer to those that the category uses today.
+pub spec fn is_best(site: Site, category: Category, limits: Limits, planned: Category) -> Bool {
+  weights = planned.true_weights(site.weights)
+  today = category.true_weights(site.weights)
+  planned.name == category.name
+    and planned.ads == category.ads
+    and will_do(site, category, limits, length_of(planned, site), weights)
+    and every length: Int {
+      every set: List<Weight> {
+        if will_do(site, category, limits, length, set) {
+          length < length_of(planned, site)
+            or (length == length_of(planned, site) and search.is_preferred(weights, set, today))
+        }
+      }
+    }
+}
+
+// Returns a site of just this category on a strip of this length, where its weights are the shared
+// ones, so that a search may change them all.
+fn trial_site(site: Site, category: Category, length: Size) -> Site {
+  own_weights = List<Weight?>.filled(site.weights.size, none)
+  Site {
+    tiers: site.tiers,
+    weights: category.weights(site.weights),
+    promises: site.promises,
+    slots: site.slots[..length],
+    categories: [Category { name: category.name, ads: category.ads, own_weights }],
+  }
+}
+
+// Returns the category as it should be, or none if it has no plan.
+fn for_category(site: Site, category: Category, limits: Limits) -> Category? {
+  claim if result is some(planned) {
+    is_best(site, category, limits, planned)
+  } else {
+    has_no_plan(site, category, limits)
+  }
+
+  present = category.strip(site.slots).size
+
+  // Each length has to be tried, since a strip can be too short for a promise as well as too long.
+  for length in reverse min(limits.min_slots, present)..present + 1 {
+    weights = search.find_weights(trial_site(site, category, length), limits.range) else continue
+    if length == present and weights == category.weights(site.weights) { return category }
+
+    return Category {
+      ..category,
+      own_weights: weights.map(weight => some(weight)),
+      own_length: if length < present { length } else { category.own_length },
+    }
+  }
+
+  none
+}
+
+// The site with its categories' new settings, and the names of those that have no plan.
+pub data Plan { site: Site, unplanned: List<Text> }
+
+pub fn for_site(site: Site, limits: Limits) -> Plan {
+  found = parallel.map(site.categories, category => for_category(site, category, limits))
+  var categories = List<Category>(), unplanned = List<Text>()
+  for at, category in site.categories {
+    if found[at] is none { unplanned.push(category.name) }
+    categories.push(found[at] else category)
+  }
+
+  Plan { site: Site { ..site, categories }, unplanned }
+}
