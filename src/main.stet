@@ -2,9 +2,10 @@
 import cli
 import io
 import system
+import ./plan { Limits }
 import ./region { Range }
 import ./report { Notation, Report }
-import ./site { Site, Weight }
+import ./site { Site, SlotCount, Weight }
 import ./site_file
 
 // Computes each classified ad's exact chance of being featured, and checks the promised multiples
@@ -14,6 +15,7 @@ data Options { command: Command }
 type Command =
   | check(file: cli.FileOrDash, CheckOptions)    // show the chances, and list the broken promises
   | search(file: cli.FileOrDash, SearchOptions)  // find weights that keep every promise
+  | plan(file: cli.FileOrDash, PlanOptions)      // find each category its own weights and strip
 
 data CheckOptions {
   exact: Bool,  // show fractions in place of decimals
@@ -25,9 +27,17 @@ data SearchOptions {
   exact: Bool,      // show fractions in place of decimals
 } where min <= max, "--min is above --max"
 
+data PlanOptions {
+  min: Weight = 1,           // the lowest weight to try
+  max: Weight,               // the highest weight to try
+  min_slots: SlotCount = 1,  // the fewest slots to cut a strip down to
+  exact: Bool,               // show fractions in place of decimals
+} where min <= max, "--min is above --max"
+
 Options is cli.Cli { command as "COMMAND" }
 CheckOptions is cli.Cli
 SearchOptions is cli.Cli
+PlanOptions is cli.Cli
 
 const exit_kept: u8 = 0
 const exit_broken: u8 = 1
@@ -45,6 +55,10 @@ fn notation(is_exact: Bool) -> Notation {
   if is_exact { :fractions } else { :decimals }
 }
 
+spec fn PlanOptions.asks_for(self, limits: Limits) -> Bool {
+  limits.range.low == @min and limits.range.high == @max and limits.min_slots == @min_slots
+}
+
 fn run(command: Command) -> Report {
   claim if succeeds {
     any read_site(_) returned site {
@@ -58,6 +72,9 @@ fn run(command: Command) -> Report {
             and range.high == options.max
             and made == result
         }
+        :plan(_, options) => any report.plan_in_words(about, limits, _) returned made {
+          about == site and options.asks_for(limits) and made == result
+        }
       }
     }
   }
@@ -67,6 +84,11 @@ fn run(command: Command) -> Report {
     :search(file, options) => {
       range = Range { low: options.min, high: options.max }
       report.proposal(read_site(file), range, notation(options.exact))
+    }
+    :plan(file, options) => {
+      range = Range { low: options.min, high: options.max }
+      limits = Limits { range, min_slots: options.min_slots }
+      report.plan_in_words(read_site(file), limits, notation(options.exact))
     }
   }
 }

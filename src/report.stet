@@ -2,6 +2,7 @@
 import printf
 import unicode
 import ./fraction { Fraction }
+import ./plan { Limits, Plan }
 import ./promises { Assessment, verdict_in }
 import ./region { Range }
 import ./rotation { Chances }
@@ -24,7 +25,8 @@ fn Notation.multiple(self, multiple: Fraction) -> Text {
   }
 }
 
-// `is_kept` is false if a promise is broken, or if no weights could be found that keep them all.
+// `is_kept` is false if a check finds a broken promise, a search finds no weights, or a plan leaves
+// out a category.
 pub data Report { text: Text, is_kept: Bool }
 
 // Names come from a file, so they could hold a line break or a terminal's escape code.
@@ -285,4 +287,51 @@ pub fn proposal(site: Site, range: Range, notation: Notation) -> Report {
 
   checked = check(Site { ..site, weights }, notation)
   Report { text: "{heading}\n{checked.text}", is_kept: checked.is_kept }
+}
+
+fn was(before: Int, after: Int) -> Text {
+  if before == after { "" } else { " (was {before})" }
+}
+
+// Gives a category's new settings, as in "Autos: 2 slots (was 3), basic 1, gold 6 (was 5)".
+fn change_line(site: Site, today: Category, planned: Category) -> Text {
+  length = planned.strip(site.slots).size
+  var line = "  {shown(planned.name)}: {length.with_noun("slot", "slots")}"
+  line.add(was(today.strip(site.slots).size, length))
+
+  before = today.weights(site.weights)
+  for tier, weight in planned.weights(site.weights) {
+    line.add(", {shown(site.tiers[tier])} {weight}{was(before[tier], weight)}")
+  }
+
+  line + "\n"
+}
+
+fn changes(site: Site, planned: Site) -> Text {
+  var lines = List<Text>()
+  for at, today in site.categories {
+    category = planned.categories[at]
+    if category != today { lines.push(change_line(site, today, category)) }
+  }
+
+  "Categories to change: {lines.size} of {site.categories.size}\n{lines.join("")}"
+}
+
+fn no_plan(found: Plan) -> Text {
+  if found.unplanned.is_empty() { return "" }
+
+  var text = "Categories with no plan: {found.unplanned.size} of {found.site.categories.size}\n"
+  for name in found.unplanned { text.add(name_line(name)) }
+
+  text
+}
+
+// Lists the categories to change and those with no plan, and then shows the planned site's check.
+pub fn plan_in_words(site: Site, limits: Limits, notation: Notation) -> Report {
+  found = plan.for_site(site, limits)
+  checked = check(found.site, notation)
+  Report {
+    text: "{changes(site, found.site)}{no_plan(found)}\n{checked.text}",
+    is_kept: found.unplanned.is_empty(),
+  }
 }
