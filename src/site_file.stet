@@ -1,4 +1,4 @@
-// Reads a site from its JSON file, where tiers go by name.
+// Reads and writes a site's JSON file, where tiers go by name.
 import json { Json }
 import ./site { AdCount, Category, Multiple, Promise, Site, Slot, SlotCount, Visibility, Weight }
 
@@ -100,4 +100,52 @@ pub fn parse(source: [u8]) -> Site {
       read_category(file.categories[at], tiers, file.slots.size, "categories[{at}]")
     }),
   }
+}
+
+fn slot_entry(slot: Slot, tiers: [Text]) -> SlotEntry {
+  names: List<Text> = slot.reserved_for.map(tier => tiers[tier])
+  SlotEntry {
+    visibility: slot.visibility,
+    reserved_for: if names.is_empty() { none } else { names },
+  }
+}
+
+fn category_entry(category: Category, tiers: [Text]) -> CategoryEntry {
+  var ads = Map<Text, AdCount>(), weights = Map<Text, Weight>()
+  for tier, name in tiers {
+    if category.ads[tier] > 0 { ads[name] = category.ads[tier] }
+    if category.own_weights[tier] is some(weight) { weights[name] = weight }
+  }
+
+  CategoryEntry {
+    name: category.name,
+    ads,
+    weights: if weights.is_empty() { none } else { weights },
+    slots: category.own_length,
+  }
+}
+
+// Returns the file for a site. It may be put live, so it's read back first.
+pub fn write(site: Site) -> Text {
+  tiers = site.tiers
+  file = SiteFile {
+    tiers: List.filled_by(tiers.size, tier => TierEntry {
+      name: tiers[tier],
+      weight: site.weights[tier],
+    }),
+    promises: site.promises.map(promise => {
+      PromiseEntry {
+        tier: tiers[promise.tier],
+        times: promise.times,
+        versus: tiers[promise.versus],
+      }
+    }),
+    slots: site.slots.map(slot => slot_entry(slot, tiers)),
+    categories: site.categories.map(category => category_entry(category, tiers)),
+  }
+
+  text = json.pretty(json.encode(file)) + "\n"
+  read_back = parse(text) catch _ { panic("a written site can be read") }
+  if read_back != site { panic("a written site reads back the same") }
+  text
 }

@@ -42,6 +42,27 @@ test "a large site reads back as it was written" (seed: u64) {
 
   samples.add_own_settings(edit rng, edit site)
   expect parse(samples.to_json(site)) == site
+  expect parse(write(site)) == site
+}
+
+test "a site is written with just the settings that its categories have" {
+  site = parse(sample.replace(`"Autos"`, `"Autos", "slots": 2, "weights": {"gold": 9}`))
+  expect write(site).words().list().join("")
+    == concat([
+      `{"tiers":[{"name":"basic","weight":1},{"name":"gold","weight":5}],`,
+      `"promises":[{"tier":"gold","times":2.500000000,"versus":"basic"}],`,
+      `"slots":[{"visibility":1.000000000000000000,"reserved_for":["gold"]},`,
+      `{"visibility":0.100000000000000000}],`,
+      `"categories":[{"name":"Autos","ads":{"basic":40,"gold":2},"weights":{"gold":9},"slots":2},`,
+      `{"name":"Teléfonos","ads":{"gold":7}}]}`,
+    ]).utf8_lossy()
+}
+
+test "any name is written exactly" (drawn: Text) {
+  var site = parse(sample)
+  site.tiers[1] = " \"a\\\n\u{1b}\u{202e}😀{drawn}"
+  site.categories[0].name = "{drawn}\u{0}: [\{,"
+  expect parse(write(site)) == site and not write(site).bytes.has(27)
 }
 
 // Returns the complaint about the sample after this change to it.
