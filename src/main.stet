@@ -32,6 +32,7 @@ data PlanOptions {
   max: Weight,               // the highest weight to try
   min_slots: SlotCount = 1,  // the fewest slots to cut a strip down to
   exact: Bool,               // show fractions in place of decimals
+  json: Bool,                // print only the planned site, as JSON
 } where min <= max, "--min is above --max"
 
 Options is cli.Cli { command as "COMMAND" }
@@ -72,6 +73,9 @@ fn run(command: Command) -> Report {
             and range.high == options.max
             and made == result
         }
+        :plan(_, options) if options.json => any report.plan_as_json(about, limits) returned made {
+          about == site and options.asks_for(limits) and made == result
+        }
         :plan(_, options) => any report.plan_in_words(about, limits, _) returned made {
           about == site and options.asks_for(limits) and made == result
         }
@@ -88,7 +92,11 @@ fn run(command: Command) -> Report {
     :plan(file, options) => {
       range = Range { low: options.min, high: options.max }
       limits = Limits { range, min_slots: options.min_slots }
-      report.plan_in_words(read_site(file), limits, notation(options.exact))
+      if options.json {
+        report.plan_as_json(read_site(file), limits)
+      } else {
+        report.plan_in_words(read_site(file), limits, notation(options.exact))
+      }
     }
   }
 }
@@ -112,6 +120,10 @@ fn respond(command: Command) -> u8 {
   findings = run(command) catch e { return report_error(exit_bad_input, e.message) }
   io.with_stdout(print => print(findings.text)) catch e {
     return report_error(exit_lost_output, "the output is incomplete: {e.text()}")
+  }
+
+  if not findings.aside.is_empty() and Stderr.write(findings.aside) is :failed(_) {
+    return exit_lost_output
   }
 
   if findings.is_kept { exit_kept } else { exit_broken }

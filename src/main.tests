@@ -281,6 +281,47 @@ test "a name in a plan can't send codes to the terminal" with scenarios {
   })
 }
 
+test "--json prints the planned site, whose check is the report that the plan showed"
+    with scenarios {
+  set_time_limit(120s)
+  var rng = random.new(u64(each(0..4)))
+  var site =
+    samples.site(edit rng, Shape { tiers: 3, slots: 4, most_ads: 6, most_weight: 7, categories: 8 })
+  samples.add_own_settings(edit rng, edit site)
+  site.promises = [
+    Promise { tier: 1, times: 1.5, versus: 0 },
+    Promise { tier: 2, times: 2.000000001, versus: 0 },
+  ]
+
+  min_slots = each(1, 3)
+  (planned, unplanned) = model.planned_site(site, Range { low: 1, high: 5 }, min_slots)
+  var no_plan = unplanned.map(name => "  {name}\n").join("")
+  if not unplanned.is_empty() {
+    no_plan = "Categories with no plan: {unplanned.size} of 8\n{no_plan}"
+  }
+
+  input = samples.to_json(site)
+  command = "plan - --max 5 --min-slots {min_slots}"
+  with_tool(() => {
+    written = run_command("{command} --json", input: input)
+    expect site_file.parse(written.stdout) == planned and written.stderr == no_plan
+    expect written.exit_code == if unplanned.is_empty() { 0 } else { 1 }
+    expect run_command("{command} --json --exact", input: input) == written
+
+    for flag in ["", " --exact"] {
+      shown = run_command(command + flag, input: input)
+      checked = run_command("check -{flag}", input: written.stdout)
+      (heading, rest) = shown.stdout.cut_text("\n\n")
+      expect rest == checked.stdout and "{heading}\n".ends_with(no_plan)
+      expect shown.exit_code == written.exit_code and shown.stderr == ""
+    }
+
+    // Once a plan is live, there's nothing more to change.
+    expect run_command(command, input: written.stdout).stdout
+      .starts_with("Categories to change: 0 of 8\n{no_plan}\n")
+  })
+}
+
 test "bad input exits with 2" with scenarios {
   with_tool(() => {
     expect run_command("check x")

@@ -8,6 +8,7 @@ import ./region { Range }
 import ./rotation { Chances }
 import ./search { keeps_every_promise }
 import ./site { Category, Promise, Site, Weight }
+import ./site_file
 
 pub type Notation = decimals | fractions
 
@@ -26,8 +27,8 @@ fn Notation.multiple(self, multiple: Fraction) -> Text {
 }
 
 // `is_kept` is false if a check finds a broken promise, a search finds no weights, or a plan leaves
-// out a category.
-pub data Report { text: Text, is_kept: Bool }
+// out a category. `aside` is for standard error, where `text` has to be nothing but data.
+pub data Report { text: Text, is_kept: Bool, aside: Text = "" }
 
 // Names come from a file, so they could hold a line break or a terminal's escape code.
 fn shown(name: Str) -> Text { printf.replace_control_chars(name) }
@@ -333,5 +334,15 @@ pub fn plan_in_words(site: Site, limits: Limits, notation: Notation) -> Report {
   Report {
     text: "{changes(site, found.site)}{no_plan(found)}\n{checked.text}",
     is_kept: found.unplanned.is_empty(),
+  }
+}
+
+// Gives the planned site's file, and lists the categories with no plan aside.
+pub fn plan_as_json(site: Site, limits: Limits) -> Report {
+  found = plan.for_site(site, limits)
+  Report {
+    text: site_file.write(found.site),
+    is_kept: found.unplanned.is_empty(),
+    aside: no_plan(found),
   }
 }
