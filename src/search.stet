@@ -7,7 +7,7 @@ import parallel
 import ./estimate { Estimator }
 import ./promises
 import ./region { Range, Region }
-import ./site { Category, Site, Weight }
+import ./site { Category, Promise, Site, Weight }
 
 pub spec fn keeps_every_promise(site: Site, weights: [Weight]) -> Bool {
   every category in site.categories { promises.keeps_all_in(site, category, weights) }
@@ -210,9 +210,15 @@ fn Search.accepts(edit self, weights: [Weight]) -> Bool {
   false
 }
 
+// Roughly how much a tier's weight moves the promised multiples. One that no promise names only
+// crowds both sides. This affects how soon the search ends, and never its answer.
+fn influence(tier: Size, offered: [Promise]) -> F64 {
+  if offered.any(promise => promise.tier == tier or promise.versus == tier) { 1.0 } else { 0.125 }
+}
+
 // Returns the tier whose range it helps most to halve, or none if the category draws by the same
 // weights all over the region. A tier's weight makes no difference where there are no ads of it.
-fn tier_to_halve(region: Region, category: Category) -> Size? {
+fn tier_to_halve(region: Region, category: Category, offered: [Promise]) -> Size? {
   claim if result is none {
     every tier, range in region.ranges {
       range.low == range.high or category.own_weights.get(tier) is some(some(_))
@@ -225,7 +231,9 @@ fn tier_to_halve(region: Region, category: Category) -> Size? {
       tier => region.ranges[tier].low < region.ranges[tier].high
         and category.own_weights[tier] is none
     )
-    .max_by(tier => (category.ads[tier] > 0, region.ranges[tier].spread()))
+    .max_by(
+      tier => (category.ads[tier] > 0, region.ranges[tier].spread() * influence(tier, offered))
+    )
 }
 
 // Returns the weights that keep every promise with the least total change from today's. A tie goes
@@ -268,7 +276,7 @@ pub fn find_weights(site: Site, range: Range) -> List<Weight>? {
     }
 
     obstacle = search.obstacles[0]
-    tier = tier_to_halve(lead.region, obstacle.category) else continue
+    tier = tier_to_halve(lead.region, obstacle.category, site.promises) else continue
     if is_ruled_out(site, obstacle, lead.region) { continue }
 
     (lower, upper) = lead.region.halves(tier)

@@ -1,0 +1,44 @@
+#!/bin/sh
+# Plans 300 categories with 3 tiers and 8 slots, with the built program, $PROGRAM.
+set -eu
+
+# Prints a site with the promises $1. Its categories run from busy to smaller than the strip.
+site() {
+  cat <<END_OF_HEAD
+{"tiers": [{"name": "basic", "weight": 1}, {"name": "silver", "weight": 3},
+           {"name": "gold", "weight": 5}],
+ "promises": [$1],
+ "slots": [{}, {"visibility": 0.9}, {"visibility": 0.8}, {"visibility": 0.7}, {"visibility": 0.6},
+           {"visibility": 0.5}, {"visibility": 0.4}, {"visibility": 0.3}],
+ "categories": [
+END_OF_HEAD
+  for n in $(seq 300); do
+    [ "$n" = 1 ] || echo ,
+    echo "{\"name\": \"c$n\", \"ads\": {\"basic\": $((301 - n)), \"silver\": $((1 + 200 / n)),"
+    echo " \"gold\": $((1 + n % 4))}}"
+  done
+  echo "]}"
+}
+
+# Checks that every category gets a plan in time.
+plan() {
+  timeout "$1" "$PROGRAM" plan site.json --max 50 > out ||
+    { echo "expected exit code 0 within $1 seconds, but got $?"; exit 1; }
+  [ "$(grep -c '^  kept: ' out)" = 600 ]
+}
+
+site '{"tier": "silver", "times": 3, "versus": "basic"},
+      {"tier": "gold", "times": 5, "versus": "basic"}' > site.json
+plan 10
+grep -q 'slots (was 8)' out
+
+"$PROGRAM" plan site.json --max 50 --json > planned.json
+"$PROGRAM" check planned.json > checked
+sed '1,/^$/d' out | cmp - checked
+"$PROGRAM" search planned.json --max 50 > out
+[ "$(head -n 1 out)" = "Today's weights need no change." ]
+
+# These promises ask for exactly 2x, so longer strips can only be ruled out a few sets at a time.
+site '{"tier": "gold", "times": 2, "versus": "basic"},
+      {"tier": "basic", "times": 0.5, "versus": "gold"}' > site.json
+plan 120
