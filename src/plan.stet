@@ -9,6 +9,12 @@ pub data Limits { range: Range, min_slots: SlotCount }
 
 spec fn length_of(category: Category, site: Site) -> Int { category.true_strip(site.slots).size }
 
+spec fn keeps_promises(site: Site, category: Category, length: Int, set: [Weight]) -> Bool {
+  0 <= length <= site.slots.size and every promise in site.promises {
+    true_verdict(site.slots[..length], category.ads, set, promise) is not :broken
+  }
+}
+
 // Says that a plan may give the category this length and this set of weights, and that they keep
 // all its promises. It may always keep its present length.
 spec fn will_do(
@@ -21,9 +27,7 @@ spec fn will_do(
   (length == length_of(category, site) or limits.min_slots <= length < length_of(category, site))
     and set.size == site.weights.size
     and limits.range.has_all(set)
-    and every promise in site.promises {
-      true_verdict(site.slots[..length], category.ads, set, promise) is not :broken
-    }
+    and keeps_promises(site, category, length, set)
 }
 
 pub spec fn has_no_plan(site: Site, category: Category, limits: Limits) -> Bool {
@@ -53,6 +57,11 @@ pub spec fn is_best(site: Site, category: Category, limits: Limits, planned: Cat
 // Returns a site of just this category on a strip of this length, where its weights are the shared
 // ones, so that a search may change them all.
 fn trial_site(site: Site, category: Category, length: Size) -> Site {
+  claim result.weights == category.true_weights(site.weights)
+  claim every set: List<Weight> {
+    search.keeps_every_promise(result, set) == keeps_promises(site, category, length, set)
+  }
+
   own_weights = List<Weight?>.filled(site.weights.size, none)
   Site {
     tiers: site.tiers,
@@ -75,6 +84,10 @@ fn for_category(site: Site, category: Category, limits: Limits) -> Category? {
 
   // Each length has to be tried, since a strip can be too short for a promise as well as too long.
   for length in reverse min(limits.min_slots, present)..present + 1 {
+    invariant every longer in length..present + 1 {
+      every set: List<Weight> { not will_do(site, category, limits, longer, set) }
+    }
+
     weights = search.find_weights(trial_site(site, category, length), limits.range) else continue
     if length == present and weights == category.weights(site.weights) { return category }
 
@@ -91,7 +104,33 @@ fn for_category(site: Site, category: Category, limits: Limits) -> Category? {
 // The site with its categories' new settings, and the names of those that have no plan.
 pub data Plan { site: Site, unplanned: List<Text> }
 
+// Says that only the categories change, that each gets its best settings or else is named and left
+// as it is, and that none is named wrongly.
+pub spec fn Plan.is_right_for(self, site: Site, limits: Limits) -> Bool {
+  @site == Site { ..site, categories: @site.categories }
+    and @site.categories.size == site.categories.size
+    and (every at, category in site.categories {
+      is_best(site, category, limits, @site.categories[at])
+        or (has_no_plan(site, category, limits)
+          and @site.categories[at] == category
+          and @unplanned.has(category.name))
+    })
+    and every name in @unplanned {
+      any category in site.categories {
+        category.name == name and has_no_plan(site, category, limits)
+      }
+    }
+}
+
 pub fn for_site(site: Site, limits: Limits) -> Plan {
+  claim result.is_right_for(site, limits)
+
+  // Nobody puts a plan live and then finds a broken promise that they weren't warned of.
+  claim every category in result.site.categories {
+    result.unplanned.has(category.name)
+      or promises.keeps_all_in(result.site, category, result.site.weights)
+  }
+
   found = parallel.map(site.categories, category => for_category(site, category, limits))
   var categories = List<Category>(), unplanned = List<Text>()
   for at, category in site.categories {

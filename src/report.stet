@@ -319,6 +319,14 @@ fn changes(site: Site, planned: Site) -> Text {
 }
 
 fn no_plan(found: Plan) -> Text {
+  claim if found.unplanned.is_empty() {
+    result == ""
+  } else {
+    result
+      == "Categories with no plan: {found.unplanned.size} of {found.site.categories.size}\n"
+        + found.unplanned.flat_map(name => name_line(name).bytes)
+  }
+
   if found.unplanned.is_empty() { return "" }
 
   var text = "Categories with no plan: {found.unplanned.size} of {found.site.categories.size}\n"
@@ -329,6 +337,16 @@ fn no_plan(found: Plan) -> Text {
 
 // Lists the categories to change and those with no plan, and then shows the planned site's check.
 pub fn plan_in_words(site: Site, limits: Limits, notation: Notation) -> Report {
+  claim any plan.for_site(_, _) returned found {
+    found.is_right_for(site, limits)
+      and result.is_kept == found.unplanned.is_empty()
+      and any check(about, written_in) returned checked {
+        about == found.site
+          and written_in == notation
+          and result.text == "{changes(site, found.site)}{no_plan(found)}\n{checked.text}"
+      }
+  }
+
   found = plan.for_site(site, limits)
   checked = check(found.site, notation)
   Report {
@@ -339,6 +357,13 @@ pub fn plan_in_words(site: Site, limits: Limits, notation: Notation) -> Report {
 
 // Gives the planned site's file, and lists the categories with no plan aside.
 pub fn plan_as_json(site: Site, limits: Limits) -> Report {
+  claim any plan.for_site(_, _) returned found {
+    found.is_right_for(site, limits)
+      and result.is_kept == found.unplanned.is_empty()
+      and result.aside == no_plan(found)
+      and any site_file.write(about) returned text { about == found.site and result.text == text }
+  }
+
   found = plan.for_site(site, limits)
   Report {
     text: site_file.write(found.site),

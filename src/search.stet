@@ -276,7 +276,17 @@ pub fn find_weights(site: Site, range: Range) -> List<Weight>? {
     }
 
     obstacle = search.obstacles[0]
-    tier = tier_to_halve(lead.region, obstacle.category, site.promises) else continue
+    tier = tier_to_halve(lead.region, obstacle.category, site.promises) else {
+      // To the obstacle, every set here is the same as the one that just failed.
+      prove every set: List<Weight> {
+        if lead.region.has(set) { not promises.keeps_all_in(site, obstacle.category, set) }
+      } by {
+        prove obstacle.category.true_weights(set) == obstacle.category.true_weights(lead.nearest)
+      }
+
+      continue
+    }
+
     if is_ruled_out(site, obstacle, lead.region) { continue }
 
     (lower, upper) = lead.region.halves(tier)

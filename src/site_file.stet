@@ -127,6 +127,8 @@ fn category_entry(category: Category, tiers: [Text]) -> CategoryEntry {
 
 // Returns the file for a site. It may be put live, so it's read back first.
 pub fn write(site: Site) -> Text {
+  claim any parse(source) returned found { source == result.bytes and found == site }
+
   tiers = site.tiers
   file = SiteFile {
     tiers: List.filled_by(tiers.size, tier => TierEntry {
