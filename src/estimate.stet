@@ -320,7 +320,6 @@ proof fn page_is_capped(
   claim margin.is_at_most(ceiling, [slot] + slots, weights, left)
 
   tiers = range_list(0, left.size)
-  prove every tier in tiers { tier_tickets(slot, weights, left, tier) >= 0 }
   sum_same(
     tiers,
     tier => {
