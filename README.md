@@ -2,7 +2,8 @@
 
 A classifieds site's featured strip draws ads by weight, one after another without repeats, so an ad
 with three times the weight gets less than three times the exposure. This command computes each ad's
-exact chances, lists the promises that are broken, and searches for weights that keep them.
+exact chances, lists the promises that are broken, and searches for weights that keep them, either
+for the whole site or for each category.
 
 ## Running it
 
@@ -10,6 +11,8 @@ exact chances, lists the promises that are broken, and searches for weights that
     tmp/main check examples/site.json
     tmp/main check examples/site.json --exact
     tmp/main search examples/site.json --max 20
+    tmp/main plan examples/site.json --max 20
+    tmp/main plan examples/site.json --max 20 --json > planned.json
 
 `check` shows every category, and then lists the broken promises:
 
@@ -27,11 +30,27 @@ which counts each slot by its visibility. Decimals are rounded down, and `--exac
 `search` tries whole-number weights from `--min` (1 by default) to `--max`. It proposes the set that
 keeps every promise in every category with the least total change from today's. If there's none, it
 names the categories that can't be satisfied even alone. Those usually have too few ads: where every
-ad is always on the strip, little is left for a weight to change.
+ad is always on the strip, little is left for a weight to change. It proposes only shared weights. A
+category's own weights stay fixed, even outside the range, and so does its length.
 
-The exit code is 0 if the promises are kept or weights are found, 1 if not, 2 for bad input and 3 if
-the output couldn't be written. A closed pipe, as with `| head`, ends it quietly with 141. The file
-name `-` reads standard input.
+`plan` takes each category alone. It picks the longest strip, from the category's present length down
+to `--min-slots` (1 by default), on which some weights from `--min` to `--max` keep all its promises.
+A strip that's already shorter than that is tried only as it is. It then picks the weights that are
+nearest to those that the category uses today. If nothing will do, the category stays as it is.
+
+    Categories to change: 2 of 4
+      Autos: 3 slots, básico 1, plata 4 (was 3), oro 6 (was 5)
+      Botes: 1 slot (was 3), básico 1, plata 3, oro 5
+    Categories with no plan: 1 of 4
+      Arte
+
+The `check` report of the planned site follows, in fractions with `--exact`. With `--json`, it prints
+only the planned site's file, and the "no plan" part goes to standard error. That file has each decimal
+to all its places, and leaves out ad counts of 0.
+
+The exit code is 0 if the promises are kept, weights are found or every category has a plan, and 1 if
+not. It's 2 for bad input and 3 if the output couldn't be written. A closed pipe, as with `| head`,
+ends it quietly with 141. The file name `-` reads standard input.
 
 ## The site's file
 
@@ -43,6 +62,12 @@ It's JSON, like [examples/site.json](examples/site.json), with four lists:
 | `promises` (optional) | `tier`, `times` and `versus`: an ad of `tier` gets at least `times` the exposure of an ad of `versus`. `times` has up to 9 decimal places. |
 | `slots` | `visibility`, the share of page views in which the slot is seen, from 0 to 1 with up to 18 places (1 by default). `reserved_for`, an optional list of tiers. |
 | `categories` | A `name`, and `ads`, the count for each tier. A tier that's left out has none. |
+
+A category may have two more fields:
+
+- `weights`, such as `{"oro": 9}`: whole numbers from 1. A tier that's left out uses the shared weight.
+- `slots`, a whole number from 1 to the site's number of slots. Its strip is only that many, the first
+  listed, with their visibility and reservations.
 
 Slots are drawn in the order that they're listed. A reserved slot draws among its tiers' ads, and is
 opened to all the others if those have run out.
@@ -62,11 +87,17 @@ It can still be slow where promises cap a tier as well as favor it, or where the
 With 8 tiers and a category that has hardly more ads than slots, `--max 30` takes over 4 minutes.
 Then start with a small range.
 
+`plan` runs that search for each category and length, on all cores. On four, 300 categories with 3
+tiers, 8 slots and `--max 50` take about 0.1 seconds. Promises that pin a multiple from both sides, or
+that just contradict each other, have taken up to 13. With 4 tiers and 12 slots, 1,000 busy categories
+take about 7 seconds.
+
 ## What's proved and what's tested
 
 The proofs compare the program with [src/drawing.stet](src/drawing.stet), a short definition of the
 draw that follows each single ad. They cover any number of tiers, slots and ads, in every run that
-finishes. They start from the site as it was read, and don't show that a run won't panic.
+finishes. They start from the site as it was read, and don't show that a run won't panic. They go by
+each category's own weights and strip, as [src/site.stet](src/site.stet) defines them.
 
 Proved about the chances:
 
@@ -85,8 +116,8 @@ Proved about what `check` says:
   with no rounding.
 - The list of broken promises has one line for each that's broken in each category, and no others.
 - The report ends with "Every promise is kept." just when some promise applies and none is broken.
-- If a report's exit code is 0 or 1, all of it was printed. It's 1 just when a promise is broken, or
-  when `search` found no weights.
+- If a report's exit code is 0 or 1, all of its standard output was printed. It's 1 just when `check`
+  finds a broken promise, `search` finds no weights, or `plan` finds a category with no plan.
 
 Proved about `search`:
 
@@ -97,16 +128,30 @@ Proved about `search`:
   weight for the earlier tier.
 - The categories that are named as standing in the way are just those that can't be satisfied alone.
 
+Proved about `plan`:
+
+- A category with a plan has every tier's weight in the range, and keeps every promise exactly.
+- Its strip is never lengthened or cut below `--min-slots`, and no longer strip up to its present
+  length has weights in the range that will do.
+- No weights that will do on that strip are nearer to those that it uses today, with ties as above.
+- The categories that are listed as having no plan are just those for which none exists within the
+  limits. They stay as they are, and so do the shared weights, promises, slots, names and ad counts.
+- The report ends with the check of the planned site.
+
 Checked on every run:
 
 - The divisions that share out a chance leave no remainder. The proofs about chances rest on this, so
   a mistake there would stop the program and not give a wrong figure.
+- What `plan --json` prints reads back as exactly the planned site, so checking it gives the report
+  that the plan showed.
 
 Only tested:
 
-- That a search finishes, and how soon.
+- That a search or a plan finishes, and how soon.
 - The definition of the draw is the one that's meant. The program matches two models that share
   no code with it, one on small sites and one with up to 10 tiers or 40 slots.
 - Reading the file and the options.
+- The list of categories to change, and that only those get new fields in the JSON.
+- That the "no plan" part reaches standard error with `--json`.
 - The wording of each line, the tables and the lines under them, the multiples that are shown, and
   rounding. The whole output of `check` is compared with a model's.
