@@ -27,6 +27,10 @@ Rules 1 to 9 go by each category's own weights and strip, where it has them.
     weights, or a category that has no plan.
 15. A category with no `weights` or `slots` of its own uses the shared weights and the whole strip,
     so a site without those fields gets the same answers as before they existed.
+16. With `--first-ad`, a category that has a plan keeps every promise when any one of its empty tiers
+    gets one ad. In rules 12 and 13, only such settings then count.
+17. A supposed ad never shows up in the report or the JSON.
+18. Without `--first-ad`, no ad is supposed, so every answer is as it was before that option existed.
 
 ## Other rules that a user would notice
 
@@ -42,6 +46,10 @@ Rules 1 to 9 go by each category's own weights and strip, where it has them.
 - Today's weights are only proposed if they're inside the range. So a category that keeps its
   promises with weights outside it is changed by `plan`, or has no plan. In the second case `plan`
   exits with 1, though its report may end with "Every promise is kept."
+- With `--first-ad`, the settings have to keep the promises with the real counts too (rule 10), since
+  a first ad can mend a promise as well as break one.
+- With `--first-ad`, a category that can't be made ready for a first ad has no plan and stays as it
+  is, even if `plan` alone would mend it. Its report shows only the promises that are broken today.
 - `plan` counts a category as changed only if its length or a weight that it uses changes, even that
   of a tier with no ads there. Any other keeps just the `weights` and `slots` that it had.
 - `plan --json` exits with 3 if its "no plan" part can't be written to standard error.
