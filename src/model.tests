@@ -185,13 +185,35 @@ pub fn sets_in_order(site: Site, range: Range) -> List<List<Weight>> {
   sets.sorted_by(set => total_change(site, set))
 }
 
-fn planned_category(site: Site, category: Category, range: Range, min_slots: Int) -> Category? {
+// Sells one ad in each empty tier in turn, and takes it away again.
+pub fn survives_any_first_sale(site: Site, category: Category) -> Bool {
+  var later = copy category
+  for tier in 0..site.tiers.size {
+    later.ads[tier] += 1
+    if later.ads[tier] == 1 and not are_kept(site.promises, ads_in(site, later, site.weights)) {
+      return false
+    }
+
+    later.ads[tier] -= 1
+  }
+
+  true
+}
+
+fn planned_category(
+  site: Site,
+  category: Category,
+  range: Range,
+  min_slots: Int,
+  first_ad: Bool,
+) -> Category? {
   today = weights_in(category, site.weights)
   var trial = copy category
   loop {
     for set in sets_in_order(Site { ..site, weights: today }, range) {
       trial.own_weights = set.map(weight => some(weight))
-      if are_kept(site.promises, ads_in(site, trial, site.weights)) {
+      if are_kept(site.promises, ads_in(site, trial, site.weights))
+          and (not first_ad or survives_any_first_sale(site, trial)) {
         return if set == today and trial.own_length == category.own_length {
           category
         } else {
@@ -207,10 +229,15 @@ fn planned_category(site: Site, category: Category, range: Range, min_slots: Int
 }
 
 // Returns the planned site, and the names of the categories that have no plan.
-pub fn planned_site(site: Site, range: Range, min_slots: Int) -> (Site, List<Text>) {
+pub fn planned_site(
+  site: Site,
+  range: Range,
+  min_slots: Int,
+  first_ad: Bool = false,
+) -> (Site, List<Text>) {
   var planned = copy site, unplanned = List<Text>()
   for at, category in site.categories {
-    if planned_category(site, category, range, min_slots) is some(found) {
+    if planned_category(site, category, range, min_slots, first_ad) is some(found) {
       planned.categories[at] = found
     } else {
       unplanned.push(category.name)

@@ -3,15 +3,26 @@ import parallel
 import ./promises { true_verdict }
 import ./region { Range }
 import ./search
-import ./site { Category, Site, SlotCount, Weight }
+import ./site { AdCount, Category, Site, SlotCount, Weight }
 
-pub data Limits { range: Range, min_slots: SlotCount }
+pub data Limits {
+  range: Range,
+  min_slots: SlotCount,
+  first_ad: Bool = false,  // the promises also have to be kept once any one empty tier gets an ad
+}
 
 spec fn length_of(category: Category, site: Site) -> Int { category.true_strip(site.slots).size }
 
-spec fn keeps_promises(site: Site, category: Category, length: Int, set: [Weight]) -> Bool {
+spec fn keeps_promises(site: Site, ads: [AdCount], length: Int, set: [Weight]) -> Bool {
   0 <= length <= site.slots.size and every promise in site.promises {
-    true_verdict(site.slots[..length], category.ads, set, promise) is not :broken
+    true_verdict(site.slots[..length], ads, set, promise) is not :broken
+  }
+}
+
+// Says that the promises are kept whichever of the tiers with no ads is the first to get one.
+spec fn is_ready_for_first_ad(site: Site, ads: [AdCount], length: Int, set: [Weight]) -> Bool {
+  every tier in 0..ads.size {
+    if ads[tier] == 0 { keeps_promises(site, ads.with_item_at(tier, 1), length, set) }
   }
 }
 
@@ -27,7 +38,8 @@ spec fn will_do(
   (length == length_of(category, site) or limits.min_slots <= length < length_of(category, site))
     and set.size == site.weights.size
     and limits.range.has_all(set)
-    and keeps_promises(site, category, length, set)
+    and keeps_promises(site, category.ads, length, set)
+    and (not limits.first_ad or is_ready_for_first_ad(site, category.ads, length, set))
 }
 
 pub spec fn has_no_plan(site: Site, category: Category, limits: Limits) -> Bool {
@@ -54,12 +66,30 @@ pub spec fn is_best(site: Site, category: Category, limits: Limits, planned: Cat
     }
 }
 
-// Returns a site of just this category on a strip of this length, where its weights are the shared
-// ones, so that a search may change them all.
-fn trial_site(site: Site, category: Category, length: Size) -> Site {
+// Returns the ad counts that the same settings have to serve. The real ones are always among them,
+// since a first ad can mend a promise that would be broken until it came.
+fn counts_to_serve(ads: [AdCount], limits: Limits) -> List<List<AdCount>> {
+  var counts: List<List<AdCount>> = [copy ads]
+  if not limits.first_ad { return counts }
+
+  for tier, count in ads {
+    if count > 0 { continue }
+
+    var supposed = copy ads
+    supposed[tier] = 1
+    counts.push(supposed)
+  }
+
+  counts
+}
+
+// Returns a site of just this category, once with each of these ad counts, on a strip of this
+// length. Its weights are the shared ones there, so that a search may change them all.
+fn trial_site(site: Site, category: Category, counts: [List<AdCount>], length: Size) -> Site {
   claim result.weights == category.true_weights(site.weights)
   claim every set: List<Weight> {
-    search.keeps_every_promise(result, set) == keeps_promises(site, category, length, set)
+    search.keeps_every_promise(result, set)
+      == every ads in counts { keeps_promises(site, ads, length, set) }
   }
 
   own_weights = List<Weight?>.filled(site.weights.size, none)
@@ -68,7 +98,7 @@ fn trial_site(site: Site, category: Category, length: Size) -> Site {
     weights: category.weights(site.weights),
     promises: site.promises,
     slots: site.slots[..length],
-    categories: [Category { name: category.name, ads: category.ads, own_weights }],
+    categories: counts.map(ads => Category { name: category.name, ads, own_weights }),
   }
 }
 
@@ -81,6 +111,7 @@ fn for_category(site: Site, category: Category, limits: Limits) -> Category? {
   }
 
   present = category.strip(site.slots).size
+  counts = counts_to_serve(category.ads, limits)
 
   // Each length has to be tried, since a strip can be too short for a promise as well as too long.
   for length in reverse min(limits.min_slots, present)..present + 1 {
@@ -88,7 +119,8 @@ fn for_category(site: Site, category: Category, limits: Limits) -> Category? {
       every set: List<Weight> { not will_do(site, category, limits, longer, set) }
     }
 
-    weights = search.find_weights(trial_site(site, category, length), limits.range) else continue
+    trial = trial_site(site, category, counts, length)
+    weights = search.find_weights(trial, limits.range) else continue
     if length == present and weights == category.weights(site.weights) { return category }
 
     return Category {

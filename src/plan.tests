@@ -5,6 +5,7 @@ import ./site { AdCount, Promise, Slot }
 
 const open = Slot { visibility: 1 }
 const up_to_ten = Limits { range: Range { low: 1, high: 10 }, min_slots: 1 }
+const looking_ahead = Limits { ..up_to_ten, first_ad: true }
 
 // A site with one category, where gold is promised three times the exposure of basic.
 fn pets(slots: List<Slot>, ads: List<AdCount>, own_weights: List<Weight?> = [none, none]) -> Site {
@@ -56,6 +57,54 @@ test "a site with no slots is tried as it is" {
   expect planned_settings(pets([], [7, 0], [none, 20]), up_to_ten) == (none, [1, 10])
 }
 
+test "a first ad is planned for on either side of a promise, and the counts stay real" {
+  ads: List<AdCount> = each([100, 0], [0, 100], [Int.max_value(), 0])
+  site = pets([open, open], ads)
+  expect for_site(site, up_to_ten) == Plan { site, unplanned: [] }
+  expect for_site(site, looking_ahead)
+    == Plan { site: pets([open, open], ads, [1, 4]), unplanned: [] }
+}
+
+test "settings that only keep a promise once the first ad has come won't do" {
+  site = Site {
+    ..pets([Slot { ..open, reserved_for: [2] }, open], [100, 5, 0], [none, none, none]),
+    tiers: ["basic", "gold", "sponsor"],
+    weights: [1, 3, 1],
+  }
+
+  // A sponsor would leave one slot to draw, where today's weights give just 3x. On two they don't.
+  expect model.survives_any_first_sale(site, site.categories[0])
+  expect planned_settings(site, looking_ahead) == (none, [1, 4, 1])
+}
+
+test "only one ad is supposed at a time" {
+  // With an ad in both tiers, no weights would do on two slots.
+  site = pets([open, open], [0, 0])
+  expect for_site(site, looking_ahead) == Plan { site, unplanned: [] }
+}
+
+test "there's no plan if the empty tiers need different settings" {
+  site = Site {
+    ..pets([Slot { ..open, reserved_for: [0, 1] }, open], [1, 0, 0], [none, none, none]),
+    tiers: ["basic", "gold", "silver"],
+    weights: [1, 3, 1],
+    promises: [Promise { tier: 1, times: 3, versus: 0 }, Promise { tier: 2, times: 1, versus: 0 }],
+  }
+
+  // Gold only gets its multiple without the second slot, and silver is only seen with it.
+  expect planned_settings(Site { ..site, promises: site.promises[..1] }, looking_ahead).0 == 1
+  expect for_site(Site { ..site, promises: site.promises[1..] }, looking_ahead).unplanned.is_empty()
+  expect for_site(site, looking_ahead) == Plan { site, unplanned: ["Pets"] }
+}
+
+test "a category with ads in every tier is planned alike either way" (small: SmallSite) {
+  set_time_limit(120s)
+  var site = small.site()
+  for edit category in site.categories { category.ads = category.ads.map(count => count + 1) }
+
+  expect for_site(site, looking_ahead) == for_site(site, up_to_ten)
+}
+
 type Low = Int where 1 <= it <= 2
 type Width = Int where 0 <= it <= 3
 type FewSlots = Int where 1 <= it <= 5
@@ -71,8 +120,10 @@ test "plans just what the model does by trying every length and set" (
   var rng = random.new(seed), site = small.site()
   samples.add_own_settings(edit rng, edit site)
   range = Range { low, high: low + width }
-  found = for_site(site, Limits { range, min_slots })
-  expect (found.site, found.unplanned) == model.planned_site(site, range, min_slots)
+  for first_ad in [false, true] {
+    found = for_site(site, Limits { range, min_slots, first_ad })
+    expect (found.site, found.unplanned) == model.planned_site(site, range, min_slots, first_ad)
+  }
 }
 
 test "where the range is too wide for the model, settings that were planted aren't missed" {
