@@ -31,6 +31,7 @@ data PlanOptions {
   min: Weight = 1,           // the lowest weight to try
   max: Weight,               // the highest weight to try
   min_slots: SlotCount = 1,  // the fewest slots to cut a strip down to
+  first_ad: Bool,            // also keep the promises once any one empty tier gets an ad
   exact: Bool,               // show fractions in place of decimals
   json: Bool,                // print only the planned site, as JSON
 } where min <= max, "--min is above --max"
@@ -57,7 +58,10 @@ fn notation(is_exact: Bool) -> Notation {
 }
 
 spec fn PlanOptions.asks_for(self, limits: Limits) -> Bool {
-  limits.range.low == @min and limits.range.high == @max and limits.min_slots == @min_slots
+  limits.range.low == @min
+    and limits.range.high == @max
+    and limits.min_slots == @min_slots
+    and limits.first_ad == @first_ad
 }
 
 fn run(command: Command) -> Report {
@@ -91,7 +95,7 @@ fn run(command: Command) -> Report {
     }
     :plan(file, options) => {
       range = Range { low: options.min, high: options.max }
-      limits = Limits { range, min_slots: options.min_slots }
+      limits = Limits { range, min_slots: options.min_slots, first_ad: options.first_ad }
       if options.json {
         report.plan_as_json(read_site(file), limits)
       } else {
