@@ -38,6 +38,23 @@ sed '1,/^$/d' out | cmp - checked
 "$PROGRAM" search planned.json --max 50 > out
 [ "$(head -n 1 out)" = "Today's weights need no change." ]
 
+# Empty the tiers that have just one ad, and plan for a first one.
+sed -E 's/"(silver|gold)": 1([,}])/"\1": 0\2/' site.json > thin.json
+timeout 10 "$PROGRAM" plan thin.json --max 50 --first-ad --json > ready.json
+"$PROGRAM" plan thin.json --max 50 --json > unready.json
+"$PROGRAM" check ready.json > checked
+
+# Checks the planned site $1 after one sale of the tier $2 in each category that has no such ad.
+check_after_first_sale() {
+  tr -d ' \n' < "$1" | sed 's/"ads":/\n&/g' |
+    sed -E "/^\"ads\":[^}]*\"$2\"/! s/^\"ads\":\{/&\"$2\":1,/" | "$PROGRAM" check - | tail -n 1
+}
+
+for tier in silver gold; do
+  [ "$(check_after_first_sale ready.json "$tier")" = "Every promise is kept." ]
+  check_after_first_sale unready.json "$tier" | grep -q 'x promised)$'
+done
+
 # These promises ask for exactly 2x, so longer strips can only be ruled out a few sets at a time.
 site '{"tier": "gold", "times": 2, "versus": "basic"},
       {"tier": "basic", "times": 0.5, "versus": "gold"}' > site.json
