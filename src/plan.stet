@@ -69,6 +69,18 @@ pub spec fn is_best(site: Site, category: Category, limits: Limits, planned: Cat
 // Returns the ad counts that the same settings have to serve. The real ones are always among them,
 // since a first ad can mend a promise that would be broken until it came.
 fn counts_to_serve(ads: [AdCount], limits: Limits) -> List<List<AdCount>> {
+  claim result.has(ads)
+  claim every tier in 0..ads.size {
+    if limits.first_ad and ads[tier] == 0 { result.has(ads.with_item_at(tier, 1)) }
+  }
+
+  // Nothing else is asked of the settings.
+  claim every served in result {
+    served == ads
+      or (limits.first_ad
+        and any tier in 0..ads.size { ads[tier] == 0 and served == ads.with_item_at(tier, 1) })
+  }
+
   var counts: List<List<AdCount>> = [copy ads]
   if not limits.first_ad { return counts }
 
@@ -162,6 +174,21 @@ pub fn for_site(site: Site, limits: Limits) -> Plan {
     result.unplanned.has(category.name)
       or promises.keeps_all_in(result.site, category, result.site.weights)
   }
+
+  // Nor, if they planned for it, does the first sale in an empty tier break one.
+  claim if limits.first_ad {
+    every category in result.site.categories {
+      result.unplanned.has(category.name) or every tier in 0..category.ads.size {
+        if category.ads[tier] == 0 {
+          sold = Category { ..category, ads: category.ads.with_item_at(tier, 1) }
+          promises.keeps_all_in(result.site, sold, result.site.weights)
+        }
+      }
+    }
+  }
+
+  // No supposed ad gets into the planned site.
+  claim every at, category in site.categories { result.site.categories[at].ads == category.ads }
 
   found = parallel.map(site.categories, category => for_category(site, category, limits))
   var categories = List<Category>(), unplanned = List<Text>()
