@@ -12,6 +12,7 @@ for the whole site or for each category.
     tmp/main check examples/site.json --exact
     tmp/main search examples/site.json --max 20
     tmp/main plan examples/site.json --max 20
+    tmp/main plan examples/site.json --max 20 --first-ad
     tmp/main plan examples/site.json --max 20 --json > planned.json
 
 `check` shows every category, and then lists the broken promises:
@@ -47,6 +48,12 @@ nearest to those that the category uses today. If nothing will do, the category 
 The `check` report of the planned site follows, in fractions with `--exact`. With `--json`, it prints
 only the planned site's file, and the "no plan" part goes to standard error. That file has each decimal
 to all its places, and leaves out ad counts of 0.
+
+A promise doesn't apply while one of its tiers has no ads, so the first sale there can break it. With
+`--first-ad`, a category's settings have to keep its promises both today and after any one of its
+empty tiers gets one ad. If none do, it has no plan. The report and the JSON still have the real counts.
+It looks only one ad ahead, and only in tiers that have none. A second ad, first ads in two tiers, or
+one more in a tier that has some can still break a promise, so plan again when the counts change.
 
 The exit code is 0 if the promises are kept, weights are found or every category has a plan, and 1 if
 not. It's 2 for bad input and 3 if the output couldn't be written. A closed pipe, as with `| head`,
@@ -90,7 +97,8 @@ Then start with a small range.
 `plan` runs that search for each category and length, on all cores. On four, 300 categories with 3
 tiers, 8 slots and `--max 50` take about 0.1 seconds. Promises that pin a multiple from both sides, or
 that just contradict each other, have taken up to 13. With 4 tiers and 12 slots, 1,000 busy categories
-take about 7 seconds.
+take about 7 seconds. `--first-ad` usually takes up to about twice as long, though with `--max 1000` and
+promises that cap a tier it has taken 12 times as long.
 
 ## What's proved and what's tested
 
@@ -131,12 +139,14 @@ Proved about `search`:
 Proved about `plan`:
 
 - A category with a plan has every tier's weight in the range, and keeps every promise exactly.
+- With `--first-ad`, it also keeps them when any one of its empty tiers gets one ad. Only such settings
+  then count in the lines below. Without the option, only the real counts matter.
 - Its strip is never lengthened or cut below `--min-slots`, and no longer strip up to its present
   length has weights in the range that will do.
 - No weights that will do on that strip are nearer to those that it uses today, with ties as above.
 - The categories that are listed as having no plan are just those for which none exists within the
   limits. They stay as they are, and so do the shared weights, promises, slots, names and ad counts.
-- The report ends with the check of the planned site.
+- The report ends with the check of the planned site, which has no supposed ad in it.
 
 Checked on every run:
 
