@@ -98,7 +98,8 @@ Then start with a small range.
 tiers, 8 slots and `--max 50` take about 0.1 seconds. Promises that pin a multiple from both sides, or
 that just contradict each other, have taken up to 13. With 4 tiers and 12 slots, 1,000 busy categories
 take about 7 seconds. `--first-ad` usually takes up to about twice as long, though with `--max 1000` and
-promises that cap a tier it has taken 12 times as long.
+promises that cap a tier it has taken 12 times as long. With or without it, one site that took 0.1
+seconds at a `--max` of 10^15 hadn't finished after 10 at 10^18.
 
 ## What's proved and what's tested
 
