@@ -108,6 +108,14 @@ draw that follows each single ad. They cover any number of tiers, slots and ads,
 finishes. They start from the site as it was read, and don't show that a run won't panic. They go by
 each category's own weights and strip, as [src/site.stet](src/site.stet) defines them.
 
+Two limits apply to all that follows:
+
+- "Keeps every promise" means that none is broken. A promise doesn't apply where either of its tiers
+  has no ads, and it's kept if its buyers are seen and the other tier never is. So a plan that keeps
+  every promise may hide a tier altogether.
+- The proofs cover the chances, verdicts and settings that the program works out. How it prints them
+  is mostly only tested.
+
 Proved about the chances:
 
 - Each ad's chance of appearing, and its exposure, are exactly those of drawing ads by weight, one
@@ -133,21 +141,22 @@ Proved about `search`:
 - Proposed weights are in the range and keep every promise. That's because they're checked by the
   exact chances on every run, and the search can't skip that check.
 - If you're told that no weights in the range will do, none will.
-- No set that keeps every promise is nearer to today's than the answer, and ties go to the lower
-  weight for the earlier tier.
-- The categories that are named as standing in the way are just those that can't be satisfied alone.
+- Of the weights in the range that keep every promise, the answer has the least total change from
+  today's. Ties go to the lower weight for the earlier tier.
+- The categories that it finds to be in the way are just those that can't be satisfied even alone.
 
 Proved about `plan`:
 
 - A category with a plan has every tier's weight in the range, and keeps every promise exactly.
-- With `--first-ad`, it also keeps them when any one of its empty tiers gets one ad. Only such settings
-  then count in the lines below. Without the option, only the real counts matter.
-- Its strip is never lengthened or cut below `--min-slots`, and no longer strip up to its present
-  length has weights in the range that will do.
-- No weights that will do on that strip are nearer to those that it uses today, with ties as above.
+- With `--first-ad`, a plan also has to keep them when any one empty tier gets one ad. That doesn't
+  cover a promise whose two tiers are both empty. Without the option, only today's ads count.
+- A strip is never lengthened, or cut below `--min-slots`. It's cut no further than it must be to get
+  a plan.
+- No other plan on that strip has less total change from the weights that the category uses today.
+  Ties go to the lower weight for the earlier tier.
 - The categories that are listed as having no plan are just those for which none exists within the
   limits. They stay as they are, and so do the shared weights, promises, slots, names and ad counts.
-- The report ends with the check of the planned site, which has no supposed ad in it.
+- The report ends with the check of the planned site, with its real ad counts.
 
 Checked on every run:
 
@@ -162,7 +171,9 @@ Only tested:
 - The definition of the draw is the one that's meant. The program matches two models that share
   no code with it, one on small sites and one with up to 10 tiers or 40 slots.
 - Reading the file and the options.
-- The list of categories to change, and that only those get new fields in the JSON.
+- That `search` prints the weights that it found, or the categories that are in the way.
+- The list of categories to change, with their new settings, and that only those get new fields in
+  the JSON.
 - That the "no plan" part reaches standard error with `--json`.
 - The wording of each line, the tables and the lines under them, the multiples that are shown, and
   rounding. The whole output of `check` is compared with a model's.
