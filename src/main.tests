@@ -777,3 +777,81 @@ test "check and search don't know --first-ad" with scenarios {
     expect result.stderr.contains("unknown") and result.stderr.contains("--first-ad")
   })
 }
+
+fn plain_slots(count: Size) -> Text { "[{List.filled(count, `{}`).join(", ")}]" }
+
+// On 12 slots, plata would get just 3x if it were always shown.
+const just_out_of_reach = `{"name": "Motos", "ads": {"básico": 33, "plata": 1}}`
+
+test "plan doesn't stall on a promise that's just out of reach" with scenarios {
+  input = site_with(three_tiers, plain_slots(12), [just_out_of_reach])
+  expected = """
+    Categories to change: 1 of 1
+      Motos: 11 slots (was 12), básico 1, plata 8 (was 3), oro 5
+
+    Motos: 11 of 11 slots filled
+      tier    weight  ads   appears  exposure
+      básico       1   33  30.4886%  30.4886%
+      plata        8    1  93.8743%  93.8743%
+      kept:   plata gets 3.0789x the exposure of básico (3x promised)
+
+    Every promise is kept.
+
+    """
+  with_tool(() => {
+    expect run_command("plan - --max 2000", input: input) == CommandResult { stdout: expected }
+  })
+}
+
+test "nor does search, with more tiers that have no ads" with scenarios {
+  four_tiers = concat([
+    `"tiers": [{"name": "básico", "weight": 1}, {"name": "plata", "weight": 3},`,
+    `          {"name": "oro", "weight": 5}, {"name": "platino", "weight": 10}],`,
+    `"promises": [{"tier": "plata", "times": 3, "versus": "básico"},`,
+    `             {"tier": "oro", "times": 5, "versus": "básico"},`,
+    `             {"tier": "platino", "times": 10, "versus": "básico"}]`,
+  ])
+  input = site_with(four_tiers, plain_slots(12), [just_out_of_reach])
+  expected = """
+    No weights from 1 to 1000 keep every promise.
+    These categories can't be satisfied even alone:
+      Motos
+
+    """
+  with_tool(() => {
+    expect run_command("search - --max 1000", input: input)
+      == CommandResult { exit_code: 1, stdout: expected }
+  })
+}
+
+test "nor does plan, with other counts and strips" with scenarios {
+  input = site_with(three_tiers, plain_slots(8), [
+    `{"name": "Motos", "ads": {"básico": 21, "plata": 1}}`,
+    `{"name": "Botes", "ads": {"básico": 30, "plata": 1, "oro": 1}}`,
+  ])
+  expected = """
+    Categories to change: 2 of 2
+      Motos: 7 slots (was 8), básico 1, plata 7 (was 3), oro 5
+      Botes: 7 slots (was 8), básico 1, plata 4 (was 3), oro 13 (was 5)
+
+    Motos: 7 of 7 slots filled
+      tier    weight  ads   appears  exposure
+      básico       1   21  29.0390%  29.0390%
+      plata        7    1  90.1793%  90.1793%
+      kept:   plata gets 3.1054x the exposure of básico (3x promised)
+
+    Botes: 7 of 7 slots filled
+      tier    weight  ads   appears  exposure
+      básico       1   30  18.3865%  18.3865%
+      plata        4    1  56.3895%  56.3895%
+      oro         13    1  92.0136%  92.0136%
+      kept:   plata gets 3.0668x the exposure of básico (3x promised)
+      kept:   oro gets 5.0043x the exposure of básico (5x promised)
+
+    Every promise is kept.
+
+    """
+  with_tool(() => {
+    expect run_command("plan - --max 10000", input: input) == CommandResult { stdout: expected }
+  })
+}
