@@ -64,6 +64,21 @@ pub fn site(edit rng: Rng, shape: Shape) -> Site {
   }
 }
 
+// Returns a site of one category, where the last tier would get just what it's promised over the
+// first if all the other tiers' ads were always shown. They never are, so no weights will do.
+pub fn just_out_of_reach(edit rng: Rng, tier_count: Size) -> Site {
+  var made = site(edit rng, Shape { tiers: tier_count, slots: 0, most_ads: 1, most_weight: 9 })
+  (times, spare_slots) = (rng.between(2, 10), rng.between(4, 10))
+  var counts: List<AdCount> = [times * spare_slots]
+  for _ in 1..tier_count { counts.push(rng.between(1, 2)) }
+
+  visibility = Visibility.units(rng.between(1000, full_visibility.units))
+  made.slots = List.filled(spare_slots + counts[1..].sum(), Slot { visibility })
+  made.promises = [Promise { tier: tier_count - 1, times: Multiple(times), versus: 0 }]
+  made.categories[0].ads = counts
+  made
+}
+
 // Gives about half of the categories their own length, and a third of their tiers their own weight.
 pub fn add_own_settings(edit rng: Rng, edit changed: Site) {
   slot_count = changed.slots.size

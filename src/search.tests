@@ -1,7 +1,7 @@
 import random
 import ./model { SmallSite, sets_in_order, total_change }
 import ./samples { Shape }
-import ./site { AdCount, Category, Multiple, Promise, Slot }
+import ./site { AdCount, Category, Multiple, Promise, Slot, Visibility }
 
 // A site with two slots and one category, where gold is promised a multiple of basic.
 fn two_tiers(times: Multiple, ads: List<AdCount>, weights: List<Weight>) -> Site {
@@ -171,7 +171,7 @@ test "where the range is too wide for the model, weights that were planted in it
   expect hopeless_categories(site, range).is_empty()
 }
 
-// The ranges in the next three tests hold far too many sets to try each, so a search that does
+// The ranges in the remaining tests hold far too many sets to try each, so a search that does
 // runs out of time.
 
 test "promises that contradict each other are refused promptly, however wide the range" {
@@ -220,4 +220,29 @@ test "weights that are far from today's are found promptly" {
   expect site.categories.all(
     category => model.are_kept(site.promises, model.ads_in(site, category, found))
   )
+}
+
+test "a promise that's only just out of reach is refused promptly, however wide the range" {
+  set_time_limit(60s)
+  var rng = random.new(u64(each(0..8)))
+  site = samples.just_out_of_reach(edit rng, each(2, 3, 4))
+  expect find_weights(site, Range { low: 1, high: each(2000, 1_000_000, Int.max_value()) }) is none
+}
+
+test "one that's only just within reach gets the least weight that keeps it" {
+  set_time_limit(60s)
+  var rng = random.new(u64(each(0..8)))
+  var site = samples.just_out_of_reach(edit rng, 2)
+  site.weights = [1, 1]
+
+  // The basic ads now lose the least exposure that a file can describe.
+  edit last = site.slots[site.slots.size - 1]
+  last.visibility = Visibility.units(last.visibility.units - 1)
+
+  found = find_weights(site, Range { low: 1, high: Int.max_value() }) else panic("some would do")
+  expect model.are_kept(site.promises, model.ads_in(site, site.categories[0], found))
+  expect not model.are_kept(site.promises, model.ads_in(site, site.categories[0], [
+    1,
+    found[1] - 1,
+  ]))
 }
