@@ -5,12 +5,12 @@
 // get less what they're owed. Each draw may use whichever of the region's weights suit the buyers
 // best, and every rounding is in their favor. So if the ceiling is below zero, no set will do.
 import big { Nat }
-import ./by_tiers { tier_tickets }
+import ./by_tiers { count_at, tier_tickets }
 import ./drawing { is_reserved_for, one_fewer }
 import ./fraction { nat }
-import ./margins { Margin }
+import ./margins { Margin, most_excess }
 import ./promises { true_verdict }
-import ./region { Range, Region }
+import ./region { Bounds, Range, Region }
 import ./rotation
 import ./site { AdCount, Promise, Slot, Weight, once }
 
@@ -159,36 +159,19 @@ fn bundle_size(branches: [Branch], region: Region, level: Int) -> i128 {
   if most <= limit { 1 } else { most / limit + 1 }
 }
 
-// How far the first `tiers` branches are above the level, added up over their tickets.
-spec fn excess_over(level: Int, branches: [Branch], weights: [Weight], tiers: Int) -> Int {
-  range_list(0, tiers).sum(tier => {
-    branch = branches.get(tier) else Branch { count: 0, value: 0 }
-    branch.count * drawing.weight_of(weights, tier) * (branch.value - level)
-  })
-}
-
 // No weight in the range adds more to the excess than the bundles that were counted.
-proof fn bundles_favor(
-  count: Int,
-  weight: Int,
-  low: Int,
-  high: Int,
-  rise: Int,
-  bundle: Int,
-  held: Int,
-) {
-  require count >= 0, low <= weight <= high
+proof fn bundles_favor(count: Int, low: Int, high: Int, rise: Int, bundle: Int, held: Int) {
   require if rise > 0 { held * bundle >= count * high } else { held * bundle <= count * low }
-  claim count * weight * rise <= bundle * (held * rise)
+  claim count * (if rise > 0 { high } else { low }) * rise <= bundle * (held * rise)
 }
 
 // Returns a ceiling on the branches' average by their tickets, for any weights in the region.
 fn highest_average(branches: [Branch], region: Region) -> Int {
   require branches.size == region.ranges.size
+  spec counts = branches.map(branch => Int(branch.count))
+  spec values = branches.map(branch => branch.value)
   claim any branch in branches { branch.count > 0 }
-  claim every weights: List<Weight> {
-    if region.has(weights) { excess_over(result, branches, weights, branches.size) <= 0 }
-  }
+  claim most_excess(result, counts, values, region.bounds(), branches.size) <= 0
 
   first = branches.first_where(branch => branch.count > 0)
     else panic("a slot is only drawn while ads are left")
@@ -202,34 +185,14 @@ fn highest_average(branches: [Branch], region: Region) -> Int {
     bundle = bundle_size(branches, region, level)
     var total: i128 = 0, excess: i128 = 0
     for tier, branch in branches {
-      invariant every weights: List<Weight> {
-        if region.has(weights) {
-          excess_over(level, branches, weights, tier) <= bundle * excess
-        }
-      }
+      invariant most_excess(level, counts, values, region.bounds(), tier) <= bundle * excess
 
       range = region.ranges[tier]
       held = branch.bundles(range, level, bundle)
       total += held
       excess += held * (i128(branch.value) - level)
-      prove every weights: List<Weight> {
-        if region.has(weights) {
-          excess_over(level, branches, weights, tier + 1) <= bundle * excess
-        }
-      } by {
-        bundles_favor(
-          branch.count,
-          weights[tier],
-          range.low,
-          range.high,
-          branch.value - level,
-          bundle,
-          held,
-        )
-        prove excess_over(level, branches, weights, tier + 1)
-          == excess_over(level, branches, weights, tier)
-            + branch.count * weights[tier] * (branch.value - level)
-      }
+      proof bundles_favor(branch.count, range.low, range.high, branch.value - level, bundle, held)
+      proof margins.one_more_tier(level, counts, values, region.bounds(), tier)
     }
 
     if excess <= 0 { return level }
@@ -265,16 +228,16 @@ fn in_steps(rate: Nat, slot: Slot, step: Nat) -> (Int, Int) {
   (steps, if division.remainder.is_zero() { steps } else { steps + 1 })
 }
 
-// Says that each page's number is a ceiling on what `slots` add to its margin, all over the region.
+// Says that each page's number is a ceiling on what `slots` add to its margin, within the bounds.
 spec fn are_ceilings(
   numbers: [Int],
   lefts: [List<AdCount>],
   margin: Margin,
   slots: [Slot],
-  region: Region,
+  bounds: Bounds,
 ) -> Bool {
   numbers.size == lefts.size
-    and every at in 0..numbers.size { is_ceiling(numbers[at], lefts[at], margin, slots, region) }
+    and every at in 0..numbers.size { is_ceiling(numbers[at], lefts[at], margin, slots, bounds) }
 }
 
 spec fn is_ceiling(
@@ -282,19 +245,20 @@ spec fn is_ceiling(
   left: [AdCount],
   margin: Margin,
   slots: [Slot],
-  region: Region,
+  bounds: Bounds,
 ) -> Bool {
   opaque
 
   every weights: List<Weight> {
-    if region.has(weights) { margin.is_at_most(number, slots, weights, left) }
+    if bounds.hold(weights) { margin.is_at_most(number, slots, weights, left) }
   }
 }
 
 // A ceiling on the average of a page's branches is one on its margin.
 proof fn page_is_capped(
   ceiling: Int,
-  branches: [Branch],
+  counts: [Int],
+  values: [Int],
   picks: [Pick],
   slot: Slot,
   left: [AdCount],
@@ -303,42 +267,43 @@ proof fn page_is_capped(
   later: [Int],
   margin: Margin,
   slots: [Slot],
-  region: Region,
-  weights: [Weight],
+  bounds: Bounds,
 ) {
-  require region.has(weights), margin.step > 0, are_picks(picks, slot, left, after)
-  require are_ceilings(later, after, margin, slots, region)
-  require branches.size == picks.size, worth.size == picks.size, weights.size == picks.size
+  require margin.step > 0, are_picks(picks, slot, left, after)
+  require are_ceilings(later, after, margin, slots, bounds)
+  require counts.size == picks.size, values.size == picks.size, worth.size == picks.size
   require every tier in 0..picks.size {
     margin.worth(slot, tier) <= worth[tier] * margin.step
-      and branches[tier].count == picks[tier].count
-      and branches[tier].value == worth[tier] + (later.get(picks[tier].next) else 0)
+      and counts[tier] == picks[tier].count
+      and values[tier] == worth[tier] + (later.get(picks[tier].next) else 0)
   }
 
-  require any branch in branches { branch.count > 0 }
-  require excess_over(ceiling, branches, weights, branches.size) <= 0
-  claim margin.is_at_most(ceiling, [slot] + slots, weights, left)
+  require bounds.lows.size == picks.size, any pick in picks { pick.count > 0 }
+  require most_excess(ceiling, counts, values, bounds, picks.size) <= 0
+  claim is_ceiling(ceiling, left, margin, [slot] + slots, bounds)
 
-  tiers = range_list(0, left.size)
-  sum_same(
-    tiers,
-    tier => {
-      branch = branches.get(tier) else Branch { count: 0, value: 0 }
-      branch.count * drawing.weight_of(weights, tier) * (branch.value - ceiling)
-    },
-    tier => tier_tickets(slot, weights, left, tier)
-      * ((worth.get(tier) else 0) + (later.get(picks.get(tier)?.next else 0) else 0) - ceiling),
-  )
-  margins.one_slot_earlier(
-    margin,
-    ceiling,
-    slot,
-    slots,
-    weights,
-    left,
-    tier => worth.get(tier) else 0,
-    tier => later.get(picks.get(tier)?.next else 0) else 0,
-  )
+  prove every weights: List<Weight> {
+    if bounds.hold(weights) { margin.is_at_most(ceiling, [slot] + slots, weights, left) }
+  } by {
+    margins.excess_is_capped(ceiling, counts, values, bounds, weights)
+    sum_same(
+      range_list(0, left.size),
+      tier => count_at(counts, tier) * drawing.weight_of(weights, tier)
+        * (count_at(values, tier) - ceiling),
+      tier => tier_tickets(slot, weights, left, tier)
+        * ((worth.get(tier) else 0) + (later.get(picks.get(tier)?.next else 0) else 0) - ceiling),
+    )
+    margins.one_slot_earlier(
+      margin,
+      ceiling,
+      slot,
+      slots,
+      weights,
+      left,
+      tier => worth.get(tier) else 0,
+      tier => later.get(picks.get(tier)?.next else 0) else 0,
+    )
+  }
 }
 
 // Returns a ceiling for each page, given those for the next layer's pages and what each tier's win
@@ -348,11 +313,11 @@ fn Layer.ceilings(self, worth: [Int], later: [Int], region: Region) -> List<Int>
   claim every margin: Margin {
     every slots: List<Slot> {
       if margin.step > 0
-          and are_ceilings(later, @after, margin, slots, region)
+          and are_ceilings(later, @after, margin, slots, region.bounds())
           and every tier in 0..worth.size {
             margin.worth(@slot, tier) <= worth[tier] * margin.step
           } {
-        are_ceilings(result, @before, margin, [@slot] + slots, region)
+        are_ceilings(result, @before, margin, [@slot] + slots, region.bounds())
       }
     }
   }
@@ -367,34 +332,28 @@ fn Layer.ceilings(self, worth: [Int], later: [Int], region: Region) -> List<Int>
     prove every margin: Margin {
       every slots: List<Slot> {
         if margin.step > 0
-            and are_ceilings(later, @after, margin, slots, region)
+            and are_ceilings(later, @after, margin, slots, region.bounds())
             and every tier in 0..worth.size {
               margin.worth(@slot, tier) <= worth[tier] * margin.step
             } {
-          is_ceiling(ceiling, @before[at], margin, [@slot] + slots, region)
+          is_ceiling(ceiling, @before[at], margin, [@slot] + slots, region.bounds())
         }
       }
     } by {
-      prove every weights: List<Weight> {
-        if region.has(weights) {
-          margin.is_at_most(ceiling, [@slot] + slots, weights, @before[at])
-        }
-      } by {
-        page_is_capped(
-          ceiling,
-          branches,
-          picks,
-          @slot,
-          @before[at],
-          @after,
-          worth,
-          later,
-          margin,
-          slots,
-          region,
-          weights,
-        )
-      }
+      page_is_capped(
+        ceiling,
+        branches.map(branch => Int(branch.count)),
+        branches.map(branch => branch.value),
+        picks,
+        @slot,
+        @before[at],
+        @after,
+        worth,
+        later,
+        margin,
+        slots,
+        region.bounds(),
+      )
     }
 
     ceilings.push(ceiling)
@@ -406,18 +365,32 @@ fn Layer.ceilings(self, worth: [Int], later: [Int], region: Region) -> List<Int>
 // Returns a ceiling on the margin of a whole page, in steps.
 fn Estimator.ceiling(self, terms: Terms, step: Nat, region: Region) -> Int {
   require not step.is_zero()
-  claim is_ceiling(result, @ads, terms.in_steps_of(step.value()), @slots[..@layers.size], region)
+  claim is_ceiling(
+    result,
+    @ads,
+    terms.in_steps_of(step.value()),
+    @slots[..@layers.size],
+    region.bounds(),
+  )
 
   spec margin = terms.in_steps_of(step.value())
   spec drawn = @slots[..@layers.size]
   spec full = lefts_after(@layers.size, @ads, @layers)
   var later = List.filled(@full_page_count, 0)
-  prove every left in full { is_ceiling(0, left, margin, drawn[@layers.size..], region) } by {
+  prove every left in full {
+    is_ceiling(0, left, margin, drawn[@layers.size..], region.bounds())
+  } by {
     prove every weights: List<Weight> { margin.is_at_most(0, drawn[@layers.size..], weights, left) }
   }
 
   for at, layer in reverse @layers {
-    invariant are_ceilings(later, lefts_after(at, @ads, @layers), margin, drawn[at..], region)
+    invariant are_ceilings(
+      later,
+      lefts_after(at, @ads, @layers),
+      margin,
+      drawn[at..],
+      region.bounds(),
+    )
 
     (_, gain) = in_steps(terms.credit, layer.slot, step)
     (loss, _) = in_steps(terms.debit, layer.slot, step)
@@ -458,6 +431,7 @@ fn Estimator.is_always_broken(self, promise: Promise, region: Region) -> Bool {
     if ceiling != 0 { return false }
   }
 
+  proof region.is_within_bounds()
   prove every weights: List<Weight> {
     if region.has(weights) { true_verdict(@slots, @ads, weights, promise) is :broken }
   } by {

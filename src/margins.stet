@@ -1,8 +1,9 @@
 // Lemmas that say why a ceiling on a promise's margin can rule weights out. Nothing here runs, and
 // a mistake here can only fail a proof.
 import ./by_tiers { Focus, Outlook, all_tickets, are_counts, count_at, tier_tickets, unit }
-import ./drawing { Ratio, one_fewer, true_chance }
+import ./drawing { Ratio, one_fewer, true_chance, weight_of }
 import ./promises { true_verdict }
+import ./region { Bounds }
 import ./site { AdCount, Promise, Slot, Weight }
 
 // A margin counts `credit` for each view of an ad of `tier`, less `debit` for each of `versus`.
@@ -189,6 +190,101 @@ pub proof fn one_slot_earlier(
     other.over_tickets(slot, left, left.size),
   )
   prove unit(weights).power(([slot] + later).size) == unit(weights) * scale
+}
+
+// The most that weights within the bounds can put the first `tiers` tiers' values above the level,
+// added up over their tickets. Each tier has its count of ads in the draw.
+pub spec fn most_excess(
+  level: Int,
+  counts: [Int],
+  values: [Int],
+  bounds: Bounds,
+  tiers: Int,
+) -> Int {
+  range_list(0, tiers).sum(tier => {
+    rise = count_at(values, tier) - level
+    count_at(counts, tier) * count_at(if rise > 0 { bounds.highs } else { bounds.lows }, tier)
+      * rise
+  })
+}
+
+pub proof fn one_more_tier(level: Int, counts: [Int], values: [Int], bounds: Bounds, tier: Int) {
+  rise = count_at(values, tier) - level
+  weight = if rise > 0 { count_at(bounds.highs, tier) } else { count_at(bounds.lows, tier) }
+
+  require tier >= 0
+
+  claim most_excess(level, counts, values, bounds, tier + 1)
+    == most_excess(level, counts, values, bounds, tier) + count_at(counts, tier) * weight * rise
+}
+
+// The same for one set of weights.
+spec fn excess_of(level: Int, counts: [Int], values: [Int], weights: [Weight], tiers: Int) -> Int {
+  range_list(0, tiers).sum(
+    tier => count_at(counts, tier) * weight_of(weights, tier) * (count_at(values, tier) - level)
+  )
+}
+
+proof fn bound_favors(count: Int, weight: Int, low: Int, high: Int, rise: Int, scale: Ratio) {
+  require count >= 0, low * scale.bottom <= weight * scale.top <= high * scale.bottom
+  claim scale.top * (count * weight * rise)
+    <= scale.bottom * (count * (if rise > 0 { high } else { low }) * rise)
+
+  if rise > 0 {
+    mul_monotonic(weight * scale.top, high * scale.bottom, count * rise)
+  } else {
+    mul_monotonic(low * scale.bottom, weight * scale.top, count * -rise)
+  }
+}
+
+proof fn scaled_excess_is_capped(
+  level: Int,
+  counts: [Int],
+  values: [Int],
+  bounds: Bounds,
+  weights: [Weight],
+  scale: Ratio,
+  tiers: Int,
+) {
+  require bounds.hold_at(weights, scale), 0 <= tiers <= weights.size
+  require every count in counts { count >= 0 }
+  claim scale.top * excess_of(level, counts, values, weights, tiers)
+    <= scale.bottom * most_excess(level, counts, values, bounds, tiers)
+  decreases tiers
+
+  if tiers == 0 { return }
+
+  last = tiers - 1
+  (count, rise) = (count_at(counts, last), count_at(values, last) - level)
+  scaled_excess_is_capped(level, counts, values, bounds, weights, scale, last)
+  bound_favors(count, weights[last], bounds.lows[last], bounds.highs[last], rise, scale)
+  one_more_tier(level, counts, values, bounds, last)
+  prove excess_of(level, counts, values, weights, tiers)
+    == excess_of(level, counts, values, weights, last) + count * weights[last] * rise
+}
+
+// Scaling the weights scales the excess, so a level that caps the bounds caps all that they hold.
+pub proof fn excess_is_capped(
+  level: Int,
+  counts: [Int],
+  values: [Int],
+  bounds: Bounds,
+  weights: [Weight],
+) {
+  require bounds.hold(weights), every count in counts { count >= 0 }
+  require most_excess(level, counts, values, bounds, bounds.lows.size) <= 0
+  claim weights.size == bounds.lows.size
+  claim excess_of(level, counts, values, weights, weights.size) <= 0
+
+  prove every scale: Ratio {
+    if bounds.hold_at(weights, scale) {
+      excess_of(level, counts, values, weights, weights.size) <= 0
+    }
+  } by {
+    scaled_excess_is_capped(level, counts, values, bounds, weights, scale, weights.size)
+  }
+
+  unfold bounds.hold(weights)
 }
 
 // Comparing two tiers' totals, each times the other's count of ads, compares single ads.

@@ -1,4 +1,5 @@
 // Many sets of weights at once, so that a search can deal with them together.
+import ./drawing { Ratio }
 import ./site { Category, Weight }
 
 // The weights from `low` to `high`, including both.
@@ -64,4 +65,40 @@ pub fn Region.halves(self, tier: Size) -> (Region, Region) {
   lower.ranges[tier] = Range { low, high: middle }
   upper.ranges[tier] = Range { low: middle + 1, high }
   (lower, upper)
+}
+
+// A lowest and a highest number for each tier, of any size.
+pub spec data Bounds { lows: List<Int>, highs: List<Int> }
+
+pub spec fn Bounds.hold_at(self, set: [Weight], scale: Ratio) -> Bool {
+  scale.top > 0
+    and set.size == @lows.size
+    and set.size == @highs.size
+    and every tier in 0..set.size {
+      @lows[tier] * scale.bottom <= set[tier] * scale.top <= @highs[tier] * scale.bottom
+    }
+}
+
+// Says that some multiple of the set, which needn't be whole, is within the bounds.
+pub spec fn Bounds.hold(self, set: [Weight]) -> Bool {
+  opaque
+
+  any scale: Ratio { @hold_at(set, scale) }
+}
+
+pub proof fn Bounds.hold_by(self, set: [Weight], scale: Ratio) {
+  require @hold_at(set, scale)
+  claim @hold(set)
+}
+
+pub spec fn Region.bounds(self) -> Bounds {
+  Bounds { lows: @ranges.map(range => range.low), highs: @ranges.map(range => range.high) }
+}
+
+pub proof fn Region.is_within_bounds(self) {
+  claim every set: List<Weight> {
+    if @has(set) { @bounds().hold(set) }
+  } by {
+    @bounds().hold_by(set, Ratio { top: 1, bottom: 1 })
+  }
 }
