@@ -4,8 +4,12 @@
 // It works backward from the full page to a ceiling on the promise's margin, which is what buyers
 // get less what they're owed. Each draw may use whichever of the region's weights suit the buyers
 // best, and every rounding is in their favor. So if the ceiling is below zero, no set will do.
-import big { Nat }
+// Where it's too near zero to tell, precise.stet works it out again.
+part precise
+
+import big { Integer, Nat }
 import ./by_tiers { count_at, tier_tickets }
+import ./cone { Cone }
 import ./drawing { is_reserved_for, one_fewer }
 import ./fraction { nat }
 import ./margins { Margin, most_excess }
@@ -207,6 +211,21 @@ spec fn Terms.in_steps_of(self, step: Int) -> Margin {
   Margin { tier: @tier, credit: @credit.value(), versus: @versus, debit: @debit.value(), step }
 }
 
+// Returns the terms of a promise's margin, multiplied by `factor`. A promise compares single ads,
+// so each tier's views are also multiplied by the other's count.
+fn Estimator.terms(self, promise: Promise, factor: Nat) -> Terms {
+  claim result.tier == promise.tier and result.versus == promise.versus
+  claim result.credit.value() == count_at(@ads, promise.versus) * 1_000_000_000 * factor.value()
+  claim result.debit.value() == count_at(@ads, promise.tier) * promise.times.units * factor.value()
+
+  Terms {
+    tier: promise.tier,
+    credit: nat(@ads[promise.versus]).mul(nat(once.units)).mul(factor),
+    versus: promise.versus,
+    debit: nat(@ads[promise.tier]).mul(nat(promise.times.units)).mul(factor),
+  }
+}
+
 // Margins are counted in steps, so large that a whole page comes to about 2^60 of them at most.
 fn Estimator.step(self, terms: Terms) -> Nat {
   claim result.value() > 0
@@ -404,6 +423,33 @@ fn Estimator.ceiling(self, terms: Terms, step: Nat, region: Region) -> Int {
   later[0]
 }
 
+// Says whether a ceiling is so near zero that rounding alone may have kept it from being below.
+fn Estimator.is_in_doubt(self, ceiling: Int) -> Bool {
+  0 <= ceiling <= 1 + @layers.size * (2 + @ads.size * @ads.size)
+}
+
+// A promise is broken all over the bounds if its margin is below zero, or if buyers get nothing.
+proof fn low_ceiling_breaks(
+  estimator: Estimator,
+  promise: Promise,
+  factor: Int,
+  margin: Margin,
+  ceiling: Int,
+  bounds: Bounds,
+) {
+  (slots, ads) = (estimator.slots, estimator.ads)
+
+  require count_at(ads, promise.tier) > 0, count_at(ads, promise.versus) > 0
+  require margin.shows_broken(ceiling, promise, ads, factor), bounds.lows.size == ads.size
+  require is_ceiling(ceiling, ads, margin, slots[..estimator.layers.size], bounds)
+
+  claim every weights: List<Weight> {
+    if bounds.hold(weights) { true_verdict(slots, ads, weights, promise) is :broken }
+  } by {
+    margins.low_ceiling_breaks(margin, ceiling, slots, ads, weights, promise, factor)
+  }
+}
+
 fn Estimator.is_always_broken(self, promise: Promise, region: Region) -> Bool {
   require region.ranges.size == @ads.size
   claim every weights: List<Weight> {
@@ -412,16 +458,15 @@ fn Estimator.is_always_broken(self, promise: Promise, region: Region) -> Bool {
 
   if @ads[promise.tier] == 0 or @ads[promise.versus] == 0 { return false }
 
-  // A promise compares single ads, so each tier's views are multiplied by the other's count.
-  var terms = Terms {
-    tier: promise.tier,
-    credit: nat(@ads[promise.versus]).mul(nat(once.units)),
-    versus: promise.versus,
-    debit: nat(@ads[promise.tier]).mul(nat(promise.times.units)),
-  }
-
+  proof region.is_within_bounds()
+  var terms = @terms(promise, nat(1))
   step = @step(terms)
   var ceiling = @ceiling(terms, step, region)
+  if @is_in_doubt(ceiling)
+      and @precise_ceiling(Cone.over(region), promise, @fineness(region)).negative {
+    return true
+  }
+
   if ceiling > 0 { return false }
 
   // A margin of zero keeps the promise, unless buyers are never seen.
@@ -431,20 +476,8 @@ fn Estimator.is_always_broken(self, promise: Promise, region: Region) -> Bool {
     if ceiling != 0 { return false }
   }
 
-  proof region.is_within_bounds()
-  prove every weights: List<Weight> {
-    if region.has(weights) { true_verdict(@slots, @ads, weights, promise) is :broken }
-  } by {
-    margins.low_ceiling_breaks(
-      terms.in_steps_of(step.value()),
-      ceiling,
-      @slots,
-      @ads,
-      weights,
-      promise,
-    )
-  }
-
+  spec margin = terms.in_steps_of(step.value())
+  proof low_ceiling_breaks(self, promise, 1, margin, ceiling, region.bounds())
   true
 }
 

@@ -66,6 +66,39 @@ test "with many tiers or slots, estimates are as close, and the tightest promise
     .rules_out(samples.tightest_promises(site, site.weights), Region.only(site.weights))
 }
 
+test "a precise ceiling is at most a unit for each slot above the exact margin" (
+  strip: SmallStrip,
+  ads: [AdCount; 3],
+  weights: [Weight; 3],
+  offer: model.Offer,
+) {
+  slots = model.slots_of(strip)
+  promise = Promise { tier: offer.tier, times: offer.times, versus: offer.versus }
+  chances = rotation.chances(slots, ads, weights)
+  buyer = chances[promise.tier]?.exposure else return
+  other = chances[promise.versus]?.exposure else return
+
+  (estimator, region) = (Estimator(slots, ads), Region.only(weights))
+  fineness = estimator.fineness(region)
+  terms = estimator.terms(promise, fineness)
+  given = whole_units(buyer, ads[promise.tier], terms.credit)
+  owed = whole_units(other, ads[promise.versus], terms.debit)
+  error = estimator.precise_ceiling(Cone.over(region), promise, fineness).sub(given.sub(owed))
+  expect error.to_int() is some(units) and 0 <= units <= 1 + slots.size
+}
+
+fn whole_units(exposure: Fraction, count: AdCount, rate: Nat) -> Integer {
+  views = exposure.numerator.mul(nat(count)).mul(nat(full_visibility.units))
+  quotient(views.mul(rate), exposure.denominator).to_integer()
+}
+
+test "a promise that's only just out of reach is ruled out in one go" (seed: u64, high: Weight) {
+  var rng = random.new(seed)
+  site = samples.just_out_of_reach(edit rng, 3)
+  expect Estimator(site.slots, site.categories[0].ads)
+    .rules_out(site.promises, Region { ranges: List.filled(3, Range { low: 1, high }) })
+}
+
 test "a promise that's met exactly is never ruled out" (
   ads: [AdCount; 2],
   weight: u16,

@@ -297,11 +297,12 @@ proof fn falls_short(
   their_ads: Int,
   whole: Int,
   times: Int,
+  factor: Int,
 ) {
-  require whole > 0, my_ads > 0, their_ads > 0
+  require factor > 0, whole > 0, my_ads > 0, their_ads > 0
   require given.equals(mine, whole * my_ads), base.equals(theirs, whole * their_ads)
-  claim if mine <= 0 { given.top <= 0 }
-  claim if their_ads * 1_000_000_000 * mine < my_ads * times * theirs {
+  claim if their_ads * 1_000_000_000 * factor * mine <= 0 { given.top <= 0 }
+  claim if their_ads * 1_000_000_000 * factor * mine < my_ads * times * factor * theirs {
     given.top * base.bottom * 1_000_000_000 < times * base.top * given.bottom
   }
 
@@ -309,6 +310,24 @@ proof fn falls_short(
       * (whole * my_ads * their_ads)
     == (their_ads * 1_000_000_000 * mine - my_ads * times * theirs) * (given.bottom * base.bottom)
   prove whole * my_ads * their_ads > 0 and given.bottom * base.bottom > 0
+}
+
+// Says that the margin is `factor` times the promise's and the ceiling is below zero, or else that
+// it counts only what buyers get and the ceiling is zero.
+pub spec fn Margin.shows_broken(
+  self,
+  ceiling: Int,
+  promise: Promise,
+  ads: [AdCount],
+  factor: Int,
+) -> Bool {
+  @tier == promise.tier
+    and @versus == promise.versus
+    and @step > 0
+    and factor > 0
+    and @credit == count_at(ads, promise.versus) * 1_000_000_000 * factor
+    and ((ceiling < 0 and @debit == count_at(ads, promise.tier) * promise.times.units * factor)
+      or (ceiling == 0 and @debit == 0))
 }
 
 // A promise is broken if its margin is below zero, or if buyers get nothing.
@@ -319,16 +338,14 @@ pub proof fn low_ceiling_breaks(
   ads: [AdCount],
   weights: [Weight],
   promise: Promise,
+  factor: Int,
 ) {
   drawn = slots[..min(slots.size, ads.sum())]
 
   require ads.size == weights.size,
     count_at(ads, promise.tier) > 0,
     count_at(ads, promise.versus) > 0
-  require margin.tier == promise.tier, margin.versus == promise.versus, margin.step > 0
-  require margin.credit == ads[promise.versus] * 1_000_000_000
-  require (ceiling < 0 and margin.debit == ads[promise.tier] * promise.times.units)
-    or (ceiling == 0 and margin.debit == 0)
+  require margin.shows_broken(ceiling, promise, ads, factor)
   require margin.is_at_most(ceiling, drawn, weights, ads)
 
   claim true_verdict(slots, ads, weights, promise) is :broken
@@ -348,6 +365,7 @@ pub proof fn low_ceiling_breaks(
     ads[promise.versus],
     scale * 1_000_000_000_000_000_000,
     promise.times.units,
+    factor,
   )
   unfold true_verdict(slots, ads, weights, promise)
 }
