@@ -855,3 +855,60 @@ test "nor does plan, with other counts and strips" with scenarios {
     expect run_command("plan - --max 10000", input: input) == CommandResult { stdout: expected }
   })
 }
+
+const ladder = concat([
+  `"tiers": [{"name": "básico", "weight": 100}, {"name": "plata", "weight": 300},`,
+  `          {"name": "oro", "weight": 500}],`,
+  `"promises": [{"tier": "plata", "times": 2, "versus": "básico"},`,
+  `             {"tier": "oro", "times": 2, "versus": "plata"}]`,
+])
+
+const seven_slots = `[{"reserved_for": ["oro"]}, {}, {}, {}, {}, {}, {}]`
+
+// On those slots, both promises are only kept if plata gets exactly 50%.
+const pinned = `{"name": "Motos", "ads": {"básico": 14, "plata": 5, "oro": 1}}`
+
+test "plan doesn't stall on promises that leave no slack" with scenarios {
+  input = site_with(ladder, seven_slots, [pinned])
+  expected = """
+    Categories to change: 1 of 1
+      Motos: 6 slots (was 7), básico 100, plata 300, oro 500
+
+    Motos: 6 of 6 slots filled
+      tier    weight  ads    appears   exposure
+      básico     100   14   18.7885%   18.7885%
+      plata      300    5   47.3920%   47.3920%
+      oro        500    1  100.0000%  100.0000%
+      kept:   plata gets 2.5223x the exposure of básico (2x promised)
+      kept:   oro gets 2.1100x the exposure of plata (2x promised)
+
+    Every promise is kept.
+
+    """
+  with_tool(() => {
+    expect run_command("plan - --max 5000", input: input) == CommandResult { stdout: expected }
+  })
+}
+
+test "search doesn't stall on them either" with scenarios {
+  input = site_with(ladder, seven_slots, [pinned])
+  expected = """
+    No weights from 1 to 5000 keep every promise.
+    These categories can't be satisfied even alone:
+      Motos
+
+    """
+  with_tool(() => {
+    expect run_command("search - --max 5000", input: input)
+      == CommandResult { exit_code: 1, stdout: expected }
+  })
+}
+
+test "nor does --first-ad, where it's the first ad that would leave none" with scenarios {
+  input = site_with(ladder, seven_slots, [pinned.replace(`, "oro": 1`, "")])
+  with_tool(() => {
+    result = run_command("plan - --max 5000 --first-ad", input: input)
+    expect result.exit_code == 0
+    expect result.stdout.lines()[1] == "  Motos: 6 slots (was 7), básico 100, plata 300, oro 500"
+  })
+}
