@@ -79,6 +79,38 @@ pub fn just_out_of_reach(edit rng: Rng, tier_count: Size) -> Site {
   made
 }
 
+// Returns a site of one category, where each tier is promised a multiple of the one before it. Its
+// ads would just fill the strip if the last tier's were always shown and every promise were met
+// exactly. So a single ratio of the weights keeps them at best, and only if `is_top_reserved`.
+pub fn ladder_with_no_slack(edit rng: Rng, tier_count: Size, is_top_reserved: Bool) -> Site {
+  var made = site(edit rng, Shape { tiers: tier_count, slots: 0, most_ads: 1, most_weight: 500 })
+  top = tier_count - 1
+  var counts = List<AdCount>.filled(tier_count, 0)
+  counts[top] = rng.between(1, 2)
+
+  // Exposure is counted in units of what one ad of the tier at hand gets.
+  var per_slot = 1, used = counts[top]
+  for tier in reverse 0..top {
+    times = rng.between(2, 3)
+    made.promises.push(Promise { tier: tier + 1, times: Multiple(times), versus: tier })
+    if tier > 0 { counts[tier] = rng.between(1, 5) }
+    per_slot *= times
+    used = used * times + counts[tier]
+  }
+
+  length = used / per_slot + rng.between(1, 3)
+  counts[0] = length * per_slot - used
+  made.slots = List.filled_by(length, at => {
+    Slot {
+      visibility: 1,
+      reserved_for: if is_top_reserved and at < counts[top] { [top] } else { [] },
+    }
+  })
+
+  made.categories[0].ads = counts
+  made
+}
+
 // Gives about half of the categories their own length, and a third of their tiers their own weight.
 pub fn add_own_settings(edit rng: Rng, edit changed: Site) {
   slot_count = changed.slots.size

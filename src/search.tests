@@ -246,3 +246,32 @@ test "one that's only just within reach gets the least weight that keeps it" {
     found[1] - 1,
   ]))
 }
+
+test "a ladder of promises with no slack is settled promptly, however wide the range" {
+  set_time_limit(60s)
+  var rng = random.new(u64(each(0..4)))
+  (tier_count, high) = each((3, 5000), (3, 1_000_000), (3, Int.max_value()), (4, 5000))
+  is_top_reserved = each(false, true)
+  site = samples.ladder_with_no_slack(edit rng, tier_count, is_top_reserved)
+  if find_weights(site, Range { low: 1, high }) is some(found) {
+    expect is_top_reserved
+    expect model.are_kept(site.promises, model.ads_in(site, site.categories[0], found))
+  }
+}
+
+test "so is one whose slack another category takes away" {
+  set_time_limit(60s)
+  var site = Site {
+    tiers: ["basic", "silver", "gold"],
+    weights: [1000, 3000, 5000],
+    promises: [Promise { tier: 1, times: 3, versus: 0 }, Promise { tier: 2, times: 3, versus: 1 }],
+    slots: [Slot { visibility: 1, reserved_for: [2] }] + List.filled(8, Slot { visibility: 1 }),
+    categories: List.filled_by(2, gold => {
+      Category { name: "{gold} gold", ads: [67, 2, gold], own_weights: [none, none, none] }
+    }),
+  }
+
+  range = Range { low: 1, high: each(5000, 1_000_000) }
+  expect find_weights(site, range) is none
+  expect hopeless_categories(site, range).is_empty()
+}
