@@ -63,3 +63,49 @@ pub fn Fraction.decimal_text(self) -> Text {
   point = digits.size - shown_places
   "{digits[..point]}.{digits[point..]}"
 }
+
+// Says that `top / bottom` is from `low` to `high`, and that both its parts are positive.
+pub spec fn is_between(top: Int, bottom: Int, low: Fraction, high: Fraction) -> Bool {
+  opaque
+
+  top > 0
+    and bottom > 0
+    and low.numerator.value() * bottom <= top * low.denominator.value()
+    and top * high.denominator.value() <= high.numerator.value() * bottom
+}
+
+// Returns the fraction from `low` to `high` that has both the least numerator and the least
+// denominator. It follows their continued fractions until those part.
+pub fn simplest_between(low: Fraction, high: Fraction) -> Fraction {
+  require not low.is_zero()
+  claim every top: Int, bottom: Int {
+    if is_between(top, bottom, low, high) {
+      top >= result.numerator.value() and bottom >= result.denominator.value()
+    }
+  }
+
+  split = low.numerator.div_rem(low.denominator) else panic("a denominator isn't zero")
+  whole = split.quotient
+  ceiling = Fraction {
+    numerator: if split.remainder.is_zero() { whole } else { whole.add(nat(1)) },
+    denominator: nat(1),
+  }
+
+  if split.remainder.is_zero() or high.is_at_least(ceiling) { return ceiling }
+
+  // Take the whole part from both, and turn what's left upside down.
+  rest = high.numerator.checked_sub(whole.mul(high.denominator)) else panic("low is at most high")
+  inner_low = Fraction { numerator: copy high.denominator, denominator: rest }
+  inner_high = Fraction { numerator: copy low.denominator, denominator: split.remainder }
+  inner = simplest_between(inner_low, inner_high)
+  prove every top: Int, bottom: Int {
+    if is_between(top, bottom, low, high) {
+      is_between(bottom, top - whole.value() * bottom, inner_low, inner_high)
+    }
+  }
+
+  Fraction {
+    numerator: whole.mul(inner.numerator).add(inner.denominator),
+    denominator: inner.numerator,
+  }
+}

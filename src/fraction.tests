@@ -21,3 +21,21 @@ test "comparing goes by value, however close two fractions are" {
   expect Fraction(huge - 1, huge).is_at_least(Fraction(huge - 2, huge - 1))
   expect not Fraction(huge - 2, huge - 1).is_at_least(Fraction(huge - 1, huge))
 }
+
+type Part = Int where 1 <= it <= 40
+
+test "the simplest fraction between two is the first that counting up finds" (parts: [Part; 4]) {
+  (a, b) = (Fraction(parts[0], parts[1]), Fraction(parts[2], parts[3]))
+  (low, high) = if b.is_at_least(a) { (a, b) } else { (b, a) }
+  for bottom in 1..=40 {
+    for top in 1..=40 {
+      tried = Fraction(top, bottom)
+      if tried.is_at_least(low) and high.is_at_least(tried) {
+        expect simplest_between(low, high) == tried
+        return
+      }
+    }
+  }
+
+  panic("low itself is between them")
+}
