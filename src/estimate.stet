@@ -495,3 +495,33 @@ pub fn Estimator.rules_out(self, offered: [Promise], region: Region) -> Bool {
 
   false
 }
+
+// Returns a ceiling on the margin of a promise that applies, for all of the cone's sets. It's in
+// the units of `precise_ceiling`, but that's only called where the quick one won't do.
+pub fn Estimator.ceiling_in(self, cone: Cone, promise: Promise, fineness: Nat) -> Integer {
+  require cone.spans.size == @ads.size, @ads[promise.tier] > 0, @ads[promise.versus] > 0
+  claim every weights: List<Weight> {
+    if result.negative and cone.has(weights) {
+      true_verdict(@slots, @ads, weights, promise) is :broken
+    }
+  }
+
+  region = cone.as_region() else return @precise_ceiling(cone, promise, fineness)
+  terms = @terms(promise, nat(1))
+  step = @step(terms)
+  ceiling = @ceiling(terms, step, region)
+  if @is_in_doubt(ceiling) { return @precise_ceiling(cone, promise, fineness) }
+
+  if ceiling < 0 {
+    proof low_ceiling_breaks(
+      self,
+      promise,
+      1,
+      terms.in_steps_of(step.value()),
+      ceiling,
+      cone.bounds(),
+    )
+  }
+
+  step.mul(fineness).to_integer().mul_int(ceiling)
+}

@@ -98,7 +98,7 @@ fn Terms.worth(self, slot: Slot, winner: Size) -> Integer {
 
 // Returns a number so large that no page is less likely than one in that many, in this region. Once
 // a margin is multiplied by it, rounding to whole numbers can't hide even the rarest page's loss.
-fn Estimator.fineness(self, region: Region) -> Nat {
+pub fn Estimator.fineness(self, region: Region) -> Nat {
   var tickets = Nat.zero()
   for tier, range in region.ranges { tickets = tickets.add(nat(range.high).mul(nat(@ads[tier]))) }
 

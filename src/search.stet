@@ -1,11 +1,13 @@
 // Looks for whole-number weights that keep every promise. It keeps the sets that are still in
 // question as regions, and always turns to the one that comes nearest to today's weights. If that
 // region's nearest set won't do, the region is either ruled out as a whole or cut in two.
+// If that goes on for long, it also tries to rule out the whole range by the weights' ratios.
 //
 // These are the shared weights. A category's own weights and length stay as they are.
 import parallel
 import ./estimate { Estimator }
 import ./promises
+import ./ratios
 import ./region { Range, Region }
 import ./site { Category, Promise, Site, Weight }
 
@@ -210,6 +212,40 @@ fn Search.accepts(edit self, weights: [Weight]) -> Bool {
   false
 }
 
+// Returns true only if no set in the region keeps every promise. It asks the latest few
+// obstacles, since one for each tier is usually enough for a conflict. Only those with the same own
+// weights as the latest draw by the same ratios.
+fn Search.rules_out_by_ratios(self, region: Region, effort: Int) -> Bool {
+  claim every set: List<Weight> {
+    if result and region.has(set) { not keeps_every_promise(@site, set) }
+  }
+
+  latest = @obstacles[0].category
+  alike = @obstacles.first_items(region.ranges.size)
+    .filter(obstacle => obstacle.category.own_weights == latest.own_weights)
+  estimators = alike.map(obstacle => copy obstacle.estimator)
+  if not ratios.rules_out(estimators, @site.promises, region.as_used_by(latest), effort) {
+    return false
+  }
+
+  prove every set: List<Weight> {
+    if region.has(set) { not keeps_every_promise(@site, set) }
+  } by {
+    prove every obstacle in alike {
+      obstacle.belongs_to(@site) and obstacle.category.true_weights(set) == latest.true_weights(set)
+    }
+
+    prove any obstacle in alike { not promises.keeps_all_in(@site, obstacle.category, set) }
+  }
+
+  true
+}
+
+// These pace the search by ratios, so that it adds little where it doesn't help. They affect how
+// soon the search ends, and never its answer.
+const first_turn = 64
+const cuts_per_cone = 4
+
 // Roughly how much a tier's weight moves the promised multiples. One that no promise names only
 // crowds both sides. This affects how soon the search ends, and never its answer.
 fn influence(tier: Size, offered: [Promise]) -> F64 {
@@ -254,7 +290,11 @@ pub fn find_weights(site: Site, range: Range) -> List<Weight>? {
   // Small categories are the quickest to check, and usually the hardest to satisfy.
   categories = site.categories.sorted_by(category => category.ads.sum(count => i128(count)))
   var search = Search { site, categories, obstacles: [] }, leads = Leads {}
-  leads.add(Lead(Region { ranges: List.filled(today.size, range) }, today))
+  whole = Region { ranges: List.filled(today.size, range) }
+  leads.add(Lead(whole, today))
+
+  // Neither way of searching is always the quicker, so ratios get a turn whenever the cuts double.
+  var cuts = 0, next_turn = first_turn
   loop {
     invariant every lead in leads.heap.items() { lead.is_sound(range, today) }
 
@@ -288,6 +328,12 @@ pub fn find_weights(site: Site, range: Range) -> List<Weight>? {
     }
 
     if is_ruled_out(site, obstacle, lead.region) { continue }
+
+    cuts += 1
+    if cuts == next_turn {
+      if search.rules_out_by_ratios(whole, cuts / cuts_per_cone) { return none }
+      next_turn *= 2
+    }
 
     (lower, upper) = lead.region.halves(tier)
     leads.add(Lead(lower, today))

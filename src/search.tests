@@ -251,15 +251,26 @@ test "a ladder of promises with no slack is settled promptly, however wide the r
   set_time_limit(60s)
   var rng = random.new(u64(each(0..4)))
   (tier_count, high) = each((3, 5000), (3, 1_000_000), (3, Int.max_value()), (4, 5000))
-  is_top_reserved = each(false, true)
-  site = samples.ladder_with_no_slack(edit rng, tier_count, is_top_reserved)
-  if find_weights(site, Range { low: 1, high }) is some(found) {
-    expect is_top_reserved
-    expect model.are_kept(site.promises, model.ads_in(site, site.categories[0], found))
-  }
+  site = samples.ladder_with_no_slack(edit rng, tier_count, each(false, true))
+
+  // With these seeds, whole numbers never make the one ratio that might do.
+  expect find_weights(site, Range { low: 1, high }) is none
 }
 
-test "so is one whose slack another category takes away" {
+test "where whole numbers do make that ratio, the nearest of them are found" {
+  site = Site {
+    tiers: ["basic", "silver", "gold"],
+    weights: [1000, 3001, 5000],
+    promises: [Promise { tier: 1, times: 2, versus: 0 }, Promise { tier: 2, times: 2, versus: 1 }],
+    slots: [Slot { visibility: 1, reserved_for: [2] }, Slot { visibility: 1 }],
+    categories: [Category { name: "Pets", ads: [2, 1, 1], own_weights: [none, none, none] }],
+  }
+
+  expect find_weights(site, Range { low: 1, high: each(5000, Int.max_value()) })
+    == [1500, 3000, 5000]
+}
+
+test "a ladder whose slack another category takes away is refused promptly too" {
   set_time_limit(60s)
   var site = Site {
     tiers: ["basic", "silver", "gold"],
