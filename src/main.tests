@@ -912,3 +912,30 @@ test "nor does --first-ad, where it's the first ad that would leave none" with s
     expect result.stdout.lines()[1] == "  Motos: 6 slots (was 7), básico 100, plata 300, oro 500"
   })
 }
+
+test "the last line says so if a category has no plan, though its promises are kept today"
+    with scenarios {
+  input = site_with(three_tiers, reserved_slots, [
+    `{"name": "Arte", "ads": {"básico": 2, "oro": 1}, "slots": 1}`,
+  ])
+  expected = """
+    Categories to change: 0 of 1
+    Categories with no plan: 1 of 1
+      Arte
+
+    Arte: 1 of 1 slot filled
+      tier    weight  ads    appears   exposure
+      básico       1    2    0.0000%    0.0000%
+      oro          5    1  100.0000%  100.0000%
+      kept:   oro is seen and básico never is (5x promised)
+
+    Every promise is kept.
+
+    Categories with no plan: 1 of 1 (listed above)
+
+    """
+  with_tool(() => {
+    expect run_command("plan - --max 12 --first-ad", input: input)
+      == CommandResult { exit_code: 1, stdout: expected }
+  })
+}
