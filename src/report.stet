@@ -347,6 +347,10 @@ pub fn plan_in_words(site: Site, limits: Limits, notation: Notation) -> Report {
       }
   }
 
+  // Nobody who reads only the last line misses that the plan failed.
+  claim if not result.is_kept { result.text.ends_with(" (listed above)\n") }
+  claim if result.text.ends_with("Every promise is kept.\n") { result.is_kept }
+
   found = plan.for_site(site, limits)
   checked = check(found.site, notation)
   Report {
