@@ -31,6 +31,7 @@ Rules 1 to 9 go by each category's own weights and strip, where it has them.
     gets one ad. In rules 12 and 13, only such settings then count.
 17. A supposed ad never shows up in the report or the JSON.
 18. Without `--first-ad`, no ad is supposed, so every answer is as it was before that option existed.
+19. While a category has no plan, the last line of `plan`'s report says so. `--json` has no such line.
 
 ## Other rules that a user would notice
 
@@ -44,8 +45,7 @@ Rules 1 to 9 go by each category's own weights and strip, where it has them.
 - Of the sets of weights that keep the promises, the best is the nearest to today's. If two are
   equally near, the one with the lower weight for the earlier tier wins.
 - Today's weights are only proposed if they're inside the range. So a category that keeps its
-  promises with weights outside it is changed by `plan`, or has no plan. In the second case `plan`
-  exits with 1, though its report may end with "Every promise is kept."
+  promises with weights outside it is changed by `plan`, or has no plan.
 - With `--first-ad`, the settings have to keep the promises with the real counts too (rule 10), since
   a first ad can mend a promise as well as break one.
 - With `--first-ad`, a category that can't be made ready for a first ad has no plan and stays as it

@@ -274,7 +274,7 @@ test "so does plan, and at least one slot" with scenarios {
 
 test "a name in a plan can't send codes to the terminal" with scenarios {
   input = pets.replace(each("Pets", "gold"), `a\u001b[2J\nb`)
-  (min_slots, line_count) = each((1, 10), (2, 12))
+  (min_slots, line_count) = each((1, 10), (2, 14))
   with_tool(() => {
     result = run_command("plan - --max 8 --min-slots {min_slots}", input: input)
     expect result.stdout.lines().size == line_count and not result.stdout.bytes.has(27)
@@ -296,9 +296,10 @@ test "--json prints the planned site, whose check is the report that the plan sh
   min_slots = each(1, 3)
   first_ad = each(false, true)
   (planned, unplanned) = model.planned_site(site, Range { low: 1, high: 5 }, min_slots, first_ad)
-  var no_plan = unplanned.map(name => "  {name}\n").join("")
+  var no_plan = unplanned.map(name => "  {name}\n").join(""), ending = ""
   if not unplanned.is_empty() {
     no_plan = "Categories with no plan: {unplanned.size} of 8\n{no_plan}"
+    ending = "\nCategories with no plan: {unplanned.size} of 8 (listed above)\n"
   }
 
   input = samples.to_json(site)
@@ -313,7 +314,7 @@ test "--json prints the planned site, whose check is the report that the plan sh
       shown = run_command(command + flag, input: input)
       checked = run_command("check -{flag}", input: written.stdout)
       (heading, rest) = shown.stdout.cut_text("\n\n")
-      expect rest == checked.stdout and "{heading}\n".ends_with(no_plan)
+      expect rest == checked.stdout + ending and "{heading}\n".ends_with(no_plan)
       expect shown.exit_code == written.exit_code and shown.stderr == ""
     }
 
@@ -553,6 +554,8 @@ test "a category with no plan stays as it is, and one below --min-slots is tried
     Broken promises (1 of 3):
       Arte: oro gets 1.1600x the exposure of básico (5x promised)
 
+    Categories with no plan: 1 of 3 (listed above)
+
     """
   with_tool(() => {
     expect run_command("plan - --max 10 --min-slots 2", input: input)
@@ -711,6 +714,8 @@ test "a category that can't be ready for a first ad has no plan" with scenarios 
       básico       1   40  7.5000%   5.7500%
 
     No promise applies to any category.
+
+    Categories with no plan: 1 of 2 (listed above)
 
     """
   with_tool(() => {

@@ -335,6 +335,20 @@ fn no_plan(found: Plan) -> Text {
   text
 }
 
+// Follows the check, whose last line could otherwise read as if the plan had worked.
+fn reminder(found: Plan) -> Text {
+  claim if found.unplanned.is_empty() {
+    result == ""
+  } else {
+    result.ends_with(" (listed above)\n")
+  }
+
+  if found.unplanned.is_empty() { return "" }
+
+  share = "{found.unplanned.size} of {found.site.categories.size}"
+  "\nCategories with no plan: {share} (listed above)\n"
+}
+
 // Lists the categories to change and those with no plan, and then shows the planned site's check.
 pub fn plan_in_words(site: Site, limits: Limits, notation: Notation) -> Report {
   claim any plan.for_site(_, _) returned found {
@@ -343,7 +357,8 @@ pub fn plan_in_words(site: Site, limits: Limits, notation: Notation) -> Report {
       and any check(about, written_in) returned checked {
         about == found.site
           and written_in == notation
-          and result.text == "{changes(site, found.site)}{no_plan(found)}\n{checked.text}"
+          and result.text
+            == "{changes(site, found.site)}{no_plan(found)}\n{checked.text}{reminder(found)}"
       }
   }
 
@@ -354,7 +369,7 @@ pub fn plan_in_words(site: Site, limits: Limits, notation: Notation) -> Report {
   found = plan.for_site(site, limits)
   checked = check(found.site, notation)
   Report {
-    text: "{changes(site, found.site)}{no_plan(found)}\n{checked.text}",
+    text: "{changes(site, found.site)}{no_plan(found)}\n{checked.text}{reminder(found)}",
     is_kept: found.unplanned.is_empty(),
   }
 }
