@@ -944,3 +944,58 @@ test "the last line says so if a category has no plan, though its promises are k
       == CommandResult { exit_code: 1, stdout: expected }
   })
 }
+
+const oro_over_plata = concat([
+  `"tiers": [{"name": "básico", "weight": 1}, {"name": "plata", "weight": 3},`,
+  `          {"name": "oro", "weight": 5}],`,
+  `"promises": [{"tier": "plata", "times": 3, "versus": "básico"},`,
+  `             {"tier": "oro", "times": 2, "versus": "plata"}]`,
+])
+
+test "a strip isn't cut so far that a paid tier is never seen" with scenarios {
+  input =
+    site_with(oro_over_plata, reserved_slots, [`{"name": "Arte", "ads": {"plata": 1, "oro": 1}}`])
+  expected = """
+    Categories to change: 0 of 1
+    Categories with no plan: 1 of 1
+      Arte
+
+    Arte: 2 of 4 slots filled
+      tier   weight  ads    appears   exposure
+      plata       3    1  100.0000%   80.0000%
+      oro         5    1  100.0000%  100.0000%
+      BROKEN: oro gets 1.2500x the exposure of plata (2x promised)
+
+    Broken promises (1 of 1):
+      Arte: oro gets 1.2500x the exposure of plata (2x promised)
+
+    Categories with no plan: 1 of 1 (listed above)
+
+    """
+  with_tool(() => {
+    expect run_command("plan - --max 12", input: input)
+      == CommandResult { exit_code: 1, stdout: expected }
+  })
+}
+
+test "nor so far that a paid tier's first ad would never be seen" with scenarios {
+  input = site_with(oro_over_plata, reserved_slots, [`{"name": "Arte", "ads": {"oro": 1}}`])
+  expected = """
+    Categories to change: 0 of 1
+    Categories with no plan: 1 of 1
+      Arte
+
+    Arte: 1 of 4 slots filled
+      tier  weight  ads    appears   exposure
+      oro        5    1  100.0000%  100.0000%
+
+    No promise applies to any category.
+
+    Categories with no plan: 1 of 1 (listed above)
+
+    """
+  with_tool(() => {
+    expect run_command("plan - --max 12 --first-ad", input: input)
+      == CommandResult { exit_code: 1, stdout: expected }
+  })
+}
