@@ -200,6 +200,33 @@ pub fn survives_any_first_sale(site: Site, category: Category) -> Bool {
   true
 }
 
+// Says whether an ad of a paid tier is seen in `today` and never in `trial`, with the ads that they
+// have or, if asked, after the first sale in any one empty tier.
+fn hides_a_buyer(site: Site, today: Category, trial: Category, first_ad: Bool) -> Bool {
+  var supposed: List<List<AdCount>> = [copy today.ads]
+  for tier, count in today.ads {
+    if first_ad and count == 0 {
+      supposed.push(List.filled_by(today.ads.size, at => if at == tier {
+        1
+      } else {
+        today.ads[at]
+      }))
+    }
+  }
+
+  for ads in supposed {
+    before = ads_in(site, Category { ..today, ads }, site.weights)
+    for at, ad in ads_in(site, Category { ..trial, ads }, site.weights) {
+      is_paid = site.promises.any(promise => promise.tier == ad.tier)
+      if is_paid and ad.exposure.top.is_zero() and not before[at].exposure.top.is_zero() {
+        return true
+      }
+    }
+  }
+
+  false
+}
+
 fn planned_category(
   site: Site,
   category: Category,
@@ -213,7 +240,8 @@ fn planned_category(
     for set in sets_in_order(Site { ..site, weights: today }, range) {
       trial.own_weights = set.map(weight => some(weight))
       if are_kept(site.promises, ads_in(site, trial, site.weights))
-          and (not first_ad or survives_any_first_sale(site, trial)) {
+          and (not first_ad or survives_any_first_sale(site, trial))
+          and not hides_a_buyer(site, category, trial, first_ad) {
         return if set == today and trial.own_length == category.own_length {
           category
         } else {

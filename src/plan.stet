@@ -3,6 +3,7 @@ import parallel
 import ./promises { true_verdict }
 import ./region { Range }
 import ./search
+import ./sight { is_seen }
 import ./site { AdCount, Category, Site, SlotCount, Weight }
 
 pub data Limits {
@@ -64,6 +65,16 @@ pub spec fn is_best(site: Site, category: Category, limits: Limits, planned: Cat
         }
       }
     }
+}
+
+// Says that with these ads, each paid tier that's seen by the settings of `today` is also seen by
+// those of `planned`.
+spec fn keeps_buyers_seen(site: Site, today: Category, planned: Category, ads: [AdCount]) -> Bool {
+  every promise in site.promises {
+    if is_seen(today.true_strip(site.slots), ads, today.true_weights(site.weights), promise.tier) {
+      is_seen(planned.true_strip(site.slots), ads, planned.true_weights(site.weights), promise.tier)
+    }
+  }
 }
 
 // Returns the ad counts that the same settings have to serve. The real ones are always among them,
@@ -185,6 +196,21 @@ pub fn for_site(site: Site, limits: Limits) -> Plan {
         }
       }
     }
+  }
+
+  // No buyer who is seen today vanishes, and nor does a first ad that was planned for.
+  claim every at, today in site.categories {
+    keeps_buyers_seen(site, today, result.site.categories[at], today.ads)
+      and every tier in 0..today.ads.size {
+        if limits.first_ad and today.ads[tier] == 0 {
+          keeps_buyers_seen(
+            site,
+            today,
+            result.site.categories[at],
+            today.ads.with_item_at(tier, 1),
+          )
+        }
+      }
   }
 
   // No supposed ad gets into the planned site.

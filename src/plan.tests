@@ -140,3 +140,19 @@ test "where the range is too wide for the model, settings that were planted aren
   expect model.weights_in(planned, site.weights).all(weight => weight <= 50)
   expect model.are_kept(site.promises, model.ads_in(site, planned, site.weights))
 }
+
+test "where slots are reserved and every ad can be shown, it hides just whom the model does" {
+  set_time_limit(120s)
+  var rng = random.new(u64(each(0..20)))
+  var site =
+    samples.site(edit rng, Shape { tiers: 3, slots: 4, most_ads: 2, most_weight: 4, categories: 3 })
+  site.slots[0] = Slot { visibility: 1, reserved_for: [2] }
+
+  // The middle tier is paid in the second case, even where the first has no ads.
+  site.promises = [Promise { tier: 2, times: 4, versus: 1 }]
+  if each(false, true) { site.promises.push(Promise { tier: 1, times: 1, versus: 0 }) }
+
+  (range, first_ad) = (Range { low: 1, high: 3 }, each(false, true))
+  found = for_site(site, Limits { range, min_slots: 1, first_ad })
+  expect (found.site, found.unplanned) == model.planned_site(site, range, 1, first_ad)
+}
