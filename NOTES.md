@@ -32,6 +32,9 @@ Rules 1 to 9 go by each category's own weights and strip, where it has them.
 17. A supposed ad never shows up in the report or the JSON.
 18. Without `--first-ad`, no ad is supposed, so every answer is as it was before that option existed.
 19. While a category has no plan, the last line of `plan`'s report says so. `--json` has no such line.
+20. A plan never takes away all of a paid tier's exposure in a category. A tier is paid if it's the
+    `tier` of any promise on the site. With `--first-ad`, that also holds with each supposed ad. In
+    rules 12 and 13, only settings that hide no paid tier count.
 
 ## Other rules that a user would notice
 
@@ -41,7 +44,8 @@ Rules 1 to 9 go by each category's own weights and strip, where it has them.
 - Reserved slots are drawn first only if they're listed first, and that can decide a verdict.
 - A promise doesn't apply in a category where either of its tiers has no ads.
 - A promise is kept if its buyers are seen and the other tier never is. It's broken if neither is.
-  So a plan may cut a strip down to its reserved slots, where the other tiers are never seen.
+  So a plan may cut a strip down to its reserved slots, where the unpaid tiers are never seen.
+- A tier whose only promise is meant as a cap on another, as in "básico gets 0.2x oro", counts as paid.
 - Of the sets of weights that keep the promises, the best is the nearest to today's. If two are
   equally near, the one with the lower weight for the earlier tier wins.
 - Today's weights are only proposed if they're inside the range. So a category that keeps its

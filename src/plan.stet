@@ -20,15 +20,42 @@ spec fn keeps_promises(site: Site, ads: [AdCount], length: Int, set: [Weight]) -
   }
 }
 
-// Says that the promises are kept whichever of the tiers with no ads is the first to get one.
-spec fn is_ready_for_first_ad(site: Site, ads: [AdCount], length: Int, set: [Weight]) -> Bool {
-  every tier in 0..ads.size {
-    if ads[tier] == 0 { keeps_promises(site, ads.with_item_at(tier, 1), length, set) }
+// Says that each paid tier that's seen today with these ads is also seen with these settings. A
+// tier is paid if any promise is made to it.
+spec fn hides_no_buyer(
+  site: Site,
+  category: Category,
+  ads: [AdCount],
+  length: Int,
+  set: [Weight],
+) -> Bool {
+  0 <= length <= site.slots.size and every promise in site.promises {
+    if is_seen(
+      category.true_strip(site.slots),
+      ads,
+      category.true_weights(site.weights),
+      promise.tier,
+    ) {
+      is_seen(site.slots[..length], ads, set, promise.tier)
+    }
+  }
+}
+
+spec fn serves(site: Site, category: Category, ads: [AdCount], length: Int, set: [Weight]) -> Bool {
+  keeps_promises(site, ads, length, set) and hides_no_buyer(site, category, ads, length, set)
+}
+
+// Says that the settings serve whichever of the tiers with no ads is the first to get one.
+spec fn is_ready_for_first_ad(site: Site, category: Category, length: Int, set: [Weight]) -> Bool {
+  every tier in 0..category.ads.size {
+    if category.ads[tier] == 0 {
+      serves(site, category, category.ads.with_item_at(tier, 1), length, set)
+    }
   }
 }
 
 // Says that a plan may give the category this length and this set of weights, and that they keep
-// all its promises. It may always keep its present length.
+// all its promises and hide no buyer. It may always keep its present length.
 spec fn will_do(
   site: Site,
   category: Category,
@@ -39,8 +66,8 @@ spec fn will_do(
   (length == length_of(category, site) or limits.min_slots <= length < length_of(category, site))
     and set.size == site.weights.size
     and limits.range.has_all(set)
-    and keeps_promises(site, category.ads, length, set)
-    and (not limits.first_ad or is_ready_for_first_ad(site, category.ads, length, set))
+    and serves(site, category, category.ads, length, set)
+    and (not limits.first_ad or is_ready_for_first_ad(site, category, length, set))
 }
 
 pub spec fn has_no_plan(site: Site, category: Category, limits: Limits) -> Bool {
@@ -125,6 +152,41 @@ fn trial_site(site: Site, category: Category, counts: [List<AdCount>], length: S
   }
 }
 
+// Says whether cutting the strip to this length takes all the exposure from a paid tier's ads.
+fn hides_buyer(site: Site, category: Category, ads: [AdCount], length: Size) -> Bool {
+  claim every set: List<Weight> {
+    result == not hides_no_buyer(site, category, ads, length, set)
+  }
+
+  present = category.strip(site.slots)
+  if length == present.size {
+    prove every set: List<Weight> {
+      every promise in site.promises {
+        is_seen(present, ads, set, promise.tier)
+          == is_seen(present, ads, category.true_weights(site.weights), promise.tier)
+      }
+    } by {
+      sight.weights_do_not_matter(
+        present,
+        ads,
+        set,
+        category.true_weights(site.weights),
+        promise.tier,
+      )
+    }
+
+    return false
+  }
+
+  // The longer strip takes longer to work out, so it's only asked about where that matters.
+  is_still_seen = sight.seen_tiers(site.slots[..length], ads)
+  site.promises.any(promise => {
+    ads[promise.tier] > 0
+      and not is_still_seen[promise.tier]
+      and sight.seen_tiers(present, ads)[promise.tier]
+  })
+}
+
 // Returns the category as it should be, or none if it has no plan.
 fn for_category(site: Site, category: Category, limits: Limits) -> Category? {
   claim if result is some(planned) {
@@ -141,6 +203,8 @@ fn for_category(site: Site, category: Category, limits: Limits) -> Category? {
     invariant every longer in length..present + 1 {
       every set: List<Weight> { not will_do(site, category, limits, longer, set) }
     }
+
+    if counts.any(ads => hides_buyer(site, category, ads, length)) { continue }
 
     trial = trial_site(site, category, counts, length)
     weights = search.find_weights(trial, limits.range) else continue
