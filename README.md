@@ -55,6 +55,10 @@ empty tiers gets one ad. If none do, it has no plan. The report and the JSON sti
 It looks only one ad ahead, and only in tiers that have none. A second ad, first ads in two tiers, or
 one more in a tier that has some can still break a promise, so plan again when the counts change.
 
+Planning never gives slots back, since a file can't say whether you or a plan shortened a strip. A
+category that was cut to 3 slots stays at 3 in the planned file, however many ads it gains. So keep
+the original file, and when the counts change, put the new counts in that and plan from it.
+
 The exit code is 0 if the promises are kept, weights are found or every category has a plan, and 1 if
 not. It's 2 for bad input and 3 if the output couldn't be written. A closed pipe, as with `| head`,
 ends it quietly with 141. The file name `-` reads standard input.

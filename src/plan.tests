@@ -42,6 +42,16 @@ test "a category that needs no change keeps just the settings that it had" {
   expect for_site(site, up_to_ten) == Plan { site, unplanned: [] }
 }
 
+test "planning again never gives slots back, though the original site would get them" {
+  shortened = for_site(pets([open, open], [2, 1]), up_to_ten).site
+  expect shortened.categories[0].own_length == 1
+
+  var grown = copy shortened
+  grown.categories[0].ads = [100, 5]
+  expect planned_settings(grown, up_to_ten).0 == 1
+  expect planned_settings(pets([open, open], [100, 5]), up_to_ten).0 is none
+}
+
 test "a weight ends up in the range even if its tier has no ads" {
   expect planned_settings(pets([open], [7, 0], [none, 20]), up_to_ten) == (none, [1, 10])
 }
