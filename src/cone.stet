@@ -79,11 +79,6 @@ pub fn Cone.anchored(region: Region, anchor: Size) -> Cone {
 proof fn fits_when_anchored(least: Int, weight: Int, most: Int, low: Int, anchor: Int, high: Int) {
   require 0 < least <= weight <= most, 0 < low <= anchor <= high
   claim least * low * anchor <= weight * (low * high) <= most * high * anchor
-
-  mul_monotonic(least, weight, low * anchor)
-  mul_monotonic(anchor, high, weight * low)
-  mul_monotonic(weight, most, low * high)
-  mul_monotonic(low, anchor, most * high)
 }
 
 fn Span.middle(self) -> Nat { @low.mul(@high).sqrt() }
@@ -155,19 +150,7 @@ proof fn ratio_is_between(
 
   prove every scale: Ratio {
     if cone.bounds().hold_at(set, scale) { is_between(set[tier], set[other], least, most) }
-  } by {
-    cross_multiplied(span.low.value(), set[tier], set[other], base.high.value(), scale)
-    cross_multiplied(base.low.value(), set[other], set[tier], span.high.value(), scale)
   }
-}
-
-proof fn cross_multiplied(low: Int, above: Int, below: Int, high: Int, scale: Ratio) {
-  require above > 0, below > 0
-  require low * scale.bottom <= above * scale.top, below * scale.top <= high * scale.bottom
-  claim low * below <= above * high
-
-  mul_monotonic(low * scale.bottom, above * scale.top, below)
-  mul_monotonic(below * scale.top, high * scale.bottom, above)
 }
 
 // Returns true only if the cone has none of the region's sets, because every ratio that it allows

@@ -229,12 +229,6 @@ proof fn bound_favors(count: Int, weight: Int, low: Int, high: Int, rise: Int, s
   require count >= 0, low * scale.bottom <= weight * scale.top <= high * scale.bottom
   claim scale.top * (count * weight * rise)
     <= scale.bottom * (count * (if rise > 0 { high } else { low }) * rise)
-
-  if rise > 0 {
-    mul_monotonic(weight * scale.top, high * scale.bottom, count * rise)
-  } else {
-    mul_monotonic(low * scale.bottom, weight * scale.top, count * -rise)
-  }
 }
 
 proof fn scaled_excess_is_capped(
@@ -283,8 +277,6 @@ pub proof fn excess_is_capped(
   } by {
     scaled_excess_is_capped(level, counts, values, bounds, weights, scale, weights.size)
   }
-
-  unfold bounds.hold(weights)
 }
 
 // Comparing two tiers' totals, each times the other's count of ads, compares single ads.
@@ -309,7 +301,6 @@ proof fn falls_short(
   prove (given.top * base.bottom * 1_000_000_000 - times * base.top * given.bottom)
       * (whole * my_ads * their_ads)
     == (their_ads * 1_000_000_000 * mine - my_ads * times * theirs) * (given.bottom * base.bottom)
-  prove whole * my_ads * their_ads > 0 and given.bottom * base.bottom > 0
 }
 
 // Says that the margin is `factor` times the promise's and the ceiling is below zero, or else that
@@ -367,5 +358,4 @@ pub proof fn low_ceiling_breaks(
     promise.times.units,
     factor,
   )
-  unfold true_verdict(slots, ads, weights, promise)
 }

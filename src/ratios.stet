@@ -124,10 +124,6 @@ pub fn rules_out(estimators: [Estimator], offered: [Promise], region: Region, ef
     }
 
     for promise in offered {
-      invariant every demand in demands {
-        estimators.has(demand.estimator) and offered.has(demand.promise)
-      }
-
       if estimator.ads[promise.tier] == 0 or estimator.ads[promise.versus] == 0 { continue }
 
       demands.push(Demand { estimator, promise, fineness: estimator.fineness(region) })
