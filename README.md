@@ -39,21 +39,29 @@ to `--min-slots` (1 by default), on which some weights from `--min` to `--max` k
 A strip that's already shorter than that is tried only as it is. It then picks the weights that are
 nearest to those that the category uses today. If nothing will do, the category stays as it is.
 
+A tier is **paid** if it's the `tier` of any promise. A shorter strip won't do if a paid tier's ads have
+some exposure on the category's present strip and none on the shorter one. An unpaid tier may be hidden.
+
     Categories to change: 2 of 4
       Autos: 3 slots, básico 1, plata 4 (was 3), oro 6 (was 5)
       Botes: 1 slot (was 3), básico 1, plata 3, oro 5
     Categories with no plan: 1 of 4
       Arte
 
-The `check` report of the planned site follows, in fractions with `--exact`. With `--json`, it prints
-only the planned site's file, and the "no plan" part goes to standard error. That file has each decimal
-to all its places, and leaves out ad counts of 0.
+The `check` report of the planned site follows, in fractions with `--exact`. If any category has no
+plan, the last line says so again:
+
+    Categories with no plan: 1 of 4 (listed above)
+
+With `--json`, it prints only the planned site's file, and the list of categories with no plan goes to
+standard error. That file has each decimal to all its places, and leaves out ad counts of 0.
 
 A promise doesn't apply while one of its tiers has no ads, so the first sale there can break it. With
-`--first-ad`, a category's settings have to keep its promises both today and after any one of its
-empty tiers gets one ad. If none do, it has no plan. The report and the JSON still have the real counts.
-It looks only one ad ahead, and only in tiers that have none. A second ad, first ads in two tiers, or
-one more in a tier that has some can still break a promise, so plan again when the counts change.
+`--first-ad`, a category's settings have to keep its promises and hide no paid tier, both today and
+after any one of its empty tiers gets one ad. If none do, it has no plan. The report and the JSON still
+have the real counts. It looks only one ad ahead, and only in tiers that have none. A second ad, first
+ads in two tiers, or one more in a tier that has some can still break a promise, so plan again when the
+counts change.
 
 Planning never gives slots back, since a file can't say whether you or a plan shortened a strip. A
 category that was cut to 3 slots stays at 3 in the planned file, however many ads it gains. So keep
@@ -94,16 +102,26 @@ over 6 minutes and 7 GB.
 12 slots and 1,000 categories, 600 of them too small to satisfy, it takes about 2 seconds at
 `--max 30` or `--max 1000`. When it finds weights, it takes at least twice as long as `check`.
 
-It can still be slow where promises cap a tier as well as favor it, or where there are many tiers.
-With 8 tiers and a category that has hardly more ads than slots, `--max 30` takes over 4 minutes.
-Then start with a small range.
+A promise that's only just out of reach is refused at once, at any `--max`. Where each tier is promised
+a multiple of the one below and that leaves no slack, the time grows with the digits of `--max`. On up
+to 12 slots, one such category with 3 tiers takes about 0.1 seconds at `--max 1000000`, and up to 4 at
+10^18. With 4 tiers it takes up to 4 seconds at `--max 1000000`, and with 5 up to 20 at `--max 5000`.
+
+The time still grows with the range itself in these cases, so start with a small one:
+
+- Two promises pin a multiple from both sides, as "oro 2x básico" and "básico 0.5x oro" do, and a third
+  tier's weight also moves it. With 3 tiers and 8 slots, one category takes 3 seconds at `--max 300`,
+  and four times as long each time that doubles. More tiers make it worse.
+- The only weights that will do are far from today's and barely keep the promises. The time then grows
+  with how far they are. Finding 10, 23 and 46396 from 1, 3 and 5 took 2 seconds.
+- There are many tiers. With 8, and a category that has hardly more ads than slots, `--max 30` can take
+  over 4 minutes.
 
 `plan` runs that search for each category and length, on all cores. On four, 300 categories with 3
 tiers, 8 slots and `--max 50` take about 0.1 seconds. Promises that pin a multiple from both sides, or
 that just contradict each other, have taken up to 13. With 4 tiers and 12 slots, 1,000 busy categories
 take about 7 seconds. `--first-ad` usually takes up to about twice as long, though with `--max 1000` and
-promises that cap a tier it has taken 12 times as long. With or without it, one site that took 0.1
-seconds at a `--max` of 10^15 hadn't finished after 10 at 10^18.
+promises that cap a tier it has taken 12 times as long.
 
 ## What's proved and what's tested
 
@@ -116,7 +134,7 @@ Two limits apply to all that follows:
 
 - "Keeps every promise" means that none is broken. A promise doesn't apply where either of its tiers
   has no ads, and it's kept if its buyers are seen and the other tier never is. So a plan that keeps
-  every promise may hide a tier altogether.
+  every promise may hide an unpaid tier altogether.
 - The proofs cover the chances, verdicts and settings that the program works out. How it prints them
   is mostly only tested.
 
@@ -154,13 +172,17 @@ Proved about `plan`:
 - A category with a plan has every tier's weight in the range, and keeps every promise exactly.
 - With `--first-ad`, a plan also has to keep them when any one empty tier gets one ad. That doesn't
   cover a promise whose two tiers are both empty. Without the option, only today's ads count.
+- If a paid tier's ads have any exposure in a category today, they have some by the planned weights and
+  strip. With `--first-ad`, that also holds when any one empty tier gets one ad. Settings that would
+  hide a paid tier don't count as a plan below.
 - A strip is never lengthened, or cut below `--min-slots`. It's cut no further than it must be to get
   a plan.
 - No other plan on that strip has less total change from the weights that the category uses today.
   Ties go to the lower weight for the earlier tier.
 - The categories that are listed as having no plan are just those for which none exists within the
   limits. They stay as they are, and so do the shared weights, promises, slots, names and ad counts.
-- The report ends with the check of the planned site, with its real ad counts.
+- The report has the check of the planned site, with its real ad counts. It ends there if every
+  category has a plan. If not, it ends with "(listed above)", and never with "Every promise is kept."
 
 Checked on every run:
 
@@ -178,6 +200,7 @@ Only tested:
 - That `search` prints the weights that it found, or the categories that are in the way.
 - The list of categories to change, with their new settings, and that only those get new fields in
   the JSON.
+- The counts in the last line of a plan that leaves categories out.
 - That the "no plan" part reaches standard error with `--json`.
 - The wording of each line, the tables and the lines under them, the multiples that are shown, and
   rounding. The whole output of `check` is compared with a model's.
