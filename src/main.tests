@@ -999,3 +999,258 @@ test "nor so far that a paid tier's first ad would never be seen" with scenarios
       == CommandResult { exit_code: 1, stdout: expected }
   })
 }
+
+test "tiers that share reserved slots compete for them, and leave the rest to others"
+    with scenarios {
+  slots = concat([
+    `[{"reserved_for": ["plata", "oro"]}, {"reserved_for": ["plata", "oro"], "visibility": 0.8},`,
+    ` {"visibility": 0.5}]`,
+  ]).utf8_lossy()
+  input = site_with(three_tiers, slots, [
+    `{"name": "Botes", "ads": {"básico": 3, "plata": 1, "oro": 1}}`,
+    `{"name": "Arte", "ads": {"básico": 2, "plata": 1}}`,
+  ])
+  expected = """
+    Botes: 3 of 3 slots filled
+      tier    weight  ads  appears  exposure
+      básico       1    3      1/3       1/6
+      plata        3    1        1       7/8
+      oro          5    1        1     37/40
+      kept:   plata gets 21/4x the exposure of básico (3x promised)
+      kept:   oro gets 111/20x the exposure of básico (5x promised)
+
+    Arte: 3 of 3 slots filled
+      tier    weight  ads  appears  exposure
+      básico       1    2        1     13/20
+      plata        3    1        1         1
+      BROKEN: plata gets 20/13x the exposure of básico (3x promised)
+
+    Broken promises (1 of 3):
+      Arte: plata gets 20/13x the exposure of básico (3x promised)
+
+    """
+  with_tool(() => {
+    expect run_command("check - --exact", input: input)
+      == CommandResult { exit_code: 1, stdout: expected }
+  })
+}
+
+test "a tiny chance isn't shown as zero, and a strip that's never seen breaks a promise"
+    with scenarios {
+  input = site_with(two_tiers, `[{"visibility": 0}, {"visibility": 0.5}]`, [
+    `{"name": "Autos", "ads": {"básico": 3000000, "oro": 2}, "weights": {"oro": 9}}`,
+    `{"name": "Arte", "ads": {"básico": 2, "oro": 1}, "slots": 1}`,
+  ])
+  expected = """
+    Autos: 2 of 2 slots filled
+      tier    weight      ads   appears  exposure
+      básico       1  3000000  <0.0001%  <0.0001%
+      oro          9        2   0.0005%   0.0001%
+      kept:   oro gets 8.9999x the exposure of básico (5x promised)
+
+    Arte: 1 of 1 slot filled
+      tier    weight  ads   appears  exposure
+      básico       1    2  14.2857%   0.0000%
+      oro          5    1  71.4285%   0.0000%
+      BROKEN: neither oro nor básico is ever seen (5x promised)
+
+    Broken promises (1 of 2):
+      Arte: neither oro nor básico is ever seen (5x promised)
+
+    """
+  with_tool(() => {
+    expect run_command("check -", input: input) == CommandResult { exit_code: 1, stdout: expected }
+  })
+}
+
+test "of two sets that are equally near, search proposes the lower weight for the earlier tier"
+    with scenarios {
+  tiers = concat([
+    `"tiers": [{"name": "básico", "weight": 4}, {"name": "oro", "weight": 4}],`,
+    `"promises": [{"tier": "oro", "times": 1.2, "versus": "básico"}]`,
+  ])
+  input = site_with(tiers, plain_slots(1), [`{"name": "Botes", "ads": {"básico": 3, "oro": 2}}`])
+  expected = """
+    The nearest weights from 1 to 9 that keep every promise:
+      tier    today  proposed
+      básico      4         3
+      oro         4         4
+
+    Botes: 1 of 1 slot filled
+      tier    weight  ads  appears  exposure
+      básico       3    3     3/17      3/17
+      oro          4    2     4/17      4/17
+      kept:   oro gets 4/3x the exposure of básico (1.2x promised)
+
+    Every promise is kept.
+
+    """
+  with_tool(() => {
+    expect run_command("search - --max 9 --exact", input: input)
+      == CommandResult { stdout: expected }
+  })
+}
+
+test "search still shows the check when today's weights need no change" with scenarios {
+  input = site_with(two_tiers.replace(`"weight": 5`, `"weight": 6`), `[{}, {"visibility": 0.8}]`, [
+    `{"name": "Autos", "ads": {"básico": 120, "oro": 6}}`,
+  ])
+  expected = """
+    Today's weights need no change.
+
+    Autos: 2 of 2 slots filled
+      tier    weight  ads  appears  exposure
+      básico       1  120  1.2870%   1.1578%
+      oro          6    6  7.5930%   6.8436%
+      kept:   oro gets 5.9108x the exposure of básico (5x promised)
+
+    Every promise is kept.
+
+    """
+  with_tool(() => {
+    expect run_command("search - --max 9", input: input) == CommandResult { stdout: expected }
+  })
+}
+
+test "search says when a cap on a tier leaves the categories needing different weights"
+    with scenarios {
+  tiers = concat([
+    `"tiers": [{"name": "básico", "weight": 1}, {"name": "oro", "weight": 5}],`,
+    `"promises": [{"tier": "oro", "times": 5, "versus": "básico"},`,
+    `             {"tier": "básico", "times": 0.16, "versus": "oro"}]`,
+  ])
+  input = site_with(tiers, `[{}, {"visibility": 0.8}]`, [
+    `{"name": "Autos", "ads": {"básico": 120, "oro": 6}}`,
+    `{"name": "Botes", "ads": {"básico": 8, "oro": 1}}`,
+  ])
+  expected = """
+    No weights from 1 to 20 keep every promise.
+    Each category could be satisfied alone, but they need different weights.
+
+    """
+  with_tool(() => {
+    expect run_command("search - --max 20", input: input)
+      == CommandResult { exit_code: 1, stdout: expected }
+  })
+}
+
+test "--json prints the whole site, and names the categories with no plan on standard error"
+    with scenarios {
+  input = site_with(two_tiers, open_slots, [
+    `{"name": "Botes", "ads": {"básico": 7, "oro": 1}}`,
+    `{"name": "Arte", "ads": {"básico": 1, "oro": 1}}`,
+    `{"name": "Libros", "ads": {"básico": 9, "oro": 0}}`,
+  ])
+  expected = """
+    \{
+      "tiers": [
+        \{
+          "name": "básico",
+          "weight": 1
+        },
+        \{
+          "name": "oro",
+          "weight": 5
+        }
+      ],
+      "promises": [
+        \{
+          "tier": "oro",
+          "times": 5.000000000,
+          "versus": "básico"
+        }
+      ],
+      "slots": [
+        \{
+          "visibility": 1.000000000000000000
+        },
+        \{
+          "visibility": 0.800000000000000000
+        },
+        \{
+          "visibility": 0.500000000000000000
+        }
+      ],
+      "categories": [
+        \{
+          "name": "Botes",
+          "ads": \{
+            "básico": 7,
+            "oro": 1
+          },
+          "weights": \{
+            "básico": 1,
+            "oro": 9
+          },
+          "slots": 2
+        },
+        \{
+          "name": "Arte",
+          "ads": \{
+            "básico": 1,
+            "oro": 1
+          }
+        },
+        \{
+          "name": "Libros",
+          "ads": \{
+            "básico": 9
+          }
+        }
+      ]
+    }
+
+    """
+  with_tool(() => {
+    expect run_command("plan - --max 10 --min-slots 2 --json", input: input) == CommandResult {
+      exit_code: 1,
+      stdout: expected,
+      stderr: "Categories with no plan: 1 of 3\n  Arte\n",
+    }
+  })
+}
+
+test "a tier counts as paid even if its only promise is a cap that doesn't apply there"
+    with scenarios {
+  tiers = concat([
+    `"tiers": [{"name": "básico", "weight": 1}, {"name": "plata", "weight": 3},`,
+    `          {"name": "oro", "weight": 5}],`,
+    `"promises": [{"tier": "oro", "times": 5, "versus": "básico"},`,
+    `             {"tier": "básico", "times": 0.2, "versus": "plata"}]`,
+  ])
+  input = site_with(tiers, `[{"reserved_for": ["oro"]}, {"visibility": 0.8}]`, [
+    `{"name": "Motos", "ads": {"básico": 2, "oro": 1}}`,
+  ])
+  expected = """
+    Categories to change: 0 of 1
+    Categories with no plan: 1 of 1
+      Motos
+
+    Motos: 2 of 2 slots filled
+      tier    weight  ads    appears   exposure
+      básico       1    2   50.0000%   40.0000%
+      oro          5    1  100.0000%  100.0000%
+      BROKEN: oro gets 2.5000x the exposure of básico (5x promised)
+
+    Broken promises (1 of 1):
+      Motos: oro gets 2.5000x the exposure of básico (5x promised)
+
+    Categories with no plan: 1 of 1 (listed above)
+
+    """
+  with_tool(() => {
+    expect run_command("plan - --max 10", input: input)
+      == CommandResult { exit_code: 1, stdout: expected }
+  })
+}
+
+test "a tier's name has to match in its capitals too" with scenarios {
+  input =
+    site_with(two_tiers, plain_slots(1), [`{"name": "Autos", "ads": {"básico": 9, "Oro": 1}}`])
+  with_tool(() => {
+    expect run_command("check -", input: input) == CommandResult {
+      exit_code: 2,
+      stderr: "exposure: -: \"categories[0].ads\": there's no tier named \"Oro\"\n",
+    }
+  })
+}
