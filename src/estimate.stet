@@ -10,126 +10,26 @@ part precise
 import big { Integer, Nat }
 import ./by_tiers { count_at, tier_tickets }
 import ./cone { Cone }
-import ./drawing { is_reserved_for, one_fewer }
+import ./drawing
 import ./fraction { nat }
+import ./layers { Layer, Pick, are_layers_of, are_picks, full_page_count, layers_of, lefts_after }
 import ./margins { Margin, most_excess }
 import ./promises { true_verdict }
 import ./region { Bounds, Range, Region }
-import ./rotation
 import ./site { AdCount, Promise, Slot, Weight, once }
 
-// `count` of a tier's ads compete for a slot. If one wins, the page is the next layer's `next`.
-data Pick { count: AdCount, next: Size }
-
-// Says that `picks` are the ways to fill the slot on a page with these ads left. `after` has the
-// ads left on each page of the next layer.
-spec fn are_picks(picks: [Pick], slot: Slot, left: [AdCount], after: [List<AdCount>]) -> Bool {
-  picks.size == left.size and every tier in 0..left.size {
-    is_shut_out = by_tiers.is_claimed(slot, left) and not is_reserved_for(slot, tier)
-    pick = picks[tier]
-    pick.count == (if is_shut_out { 0 } else { left[tier] })
-      and (pick.count == 0
-        or (pick.next < after.size and after[pick.next] == one_fewer(left, tier)))
-  }
-}
-
-// Every way that a page may stand before a slot is drawn, each with a pick for every tier.
-type Layer {
-  slot: Slot,
-  pages: List<List<Pick>>,
-  before: ProofOnly<List<List<AdCount>>>,  // the ads left on each of these pages
-  after: ProofOnly<List<List<AdCount>>>,   // and on each of the next layer's
-}
-  claim @pages.size == @before.size
-    and every at in 0..@pages.size { are_picks(@pages[at], @slot, @before[at], @after) }
-
-// The ads left on each page, once `drawn` slots are filled.
-spec fn lefts_after(drawn: Int, ads: [AdCount], layers: [Layer]) -> [List<AdCount>] {
-  if layers.get(drawn - 1) is some(layer) { layer.after } else { [ads] }
-}
-
-// Every way to fill one category's strip. The weights only change how likely each is, so this is
-// built once for the whole search.
+// Estimates the margins in one category, by any weights.
 pub type Estimator {
   pub readonly slots: ProofOnly<List<Slot>>,
   pub readonly ads: List<AdCount>,
   layers: List<Layer>,
-  full_page_count: Size,
 }
-  claim @layers.size == min(@slots.size, @ads.sum())
-  claim every at, layer in @layers {
-    layer.slot == @slots[at] and layer.before == lefts_after(at, @ads, @layers)
-  }
-  claim @full_page_count == lefts_after(@layers.size, @ads, @layers).size
-
-// Returns a page's picks, and adds the pages that they lead to, by their ads left, to `later`.
-fn picks_from(left: [AdCount], slot: Slot, edit later: Pages) -> List<Pick> {
-  claim are_picks(result, slot, left, later.lefts)
-  claim later.lefts.size >= (old later.lefts).size
-    and every at in 0..(old later.lefts).size { later.lefts[at] == (old later.lefts)[at] }
-
-  var picks = List<Pick>()
-  counts = rotation.contenders(slot, left)
-  for tier, count in counts {
-    invariant picks.size == tier and every done in 0..tier {
-      picks[done].count == counts[done]
-        and (counts[done] == 0
-          or (picks[done].next < later.lefts.size
-            and later.lefts[picks[done].next] == one_fewer(left, done)))
-    }
-
-    var next = 0
-    if count > 0 {
-      var after = copy left
-      after[tier] -= 1
-      next = later.number(after)
-    }
-
-    picks.push(Pick { count, next })
-  }
-
-  picks
-}
-
-// Numbers a layer's pages as they're found.
-type Pages { lefts: List<List<AdCount>> = [], numbers: Map<List<AdCount>, Size> = Map() }
-  claim every left, number in @numbers { number < @lefts.size and @lefts[number] == left }
-
-fn Pages.number(edit self, left: List<AdCount>) -> Size {
-  claim result < @lefts.size and @lefts[result] == left
-  claim @lefts.size >= (old @lefts).size
-    and every at in 0..(old @lefts).size { @lefts[at] == (old @lefts)[at] }
-
-  if @numbers.get(left) is some(known) { return known }
-
-  @numbers[left] = @lefts.size
-  @lefts.push(left)
-  @lefts.size - 1
-}
-
-// Returns the layer for these pages, and the ads left on each page of the next.
-fn Layer.following(lefts: [List<AdCount>], slot: Slot) -> (Layer, List<List<AdCount>>) {
-  claim result.0.slot == slot and result.0.before == lefts and result.0.after == result.1
-
-  var later = Pages {}, pages = List<List<Pick>>()
-  for left in lefts { pages.push(picks_from(left, slot, edit later)) }
-
-  (Layer { slot, pages, before: proof_only(lefts), after: proof_only(later.lefts) }, later.lefts)
-}
+  claim are_layers_of(@layers, @slots, @ads)
 
 pub fn Estimator.new(slots: [Slot], ads: [AdCount]) -> Estimator {
   claim result.slots == slots and result.ads == ads
 
-  var layers = List<Layer>(), lefts: List<List<AdCount>> = [copy ads]
-  for drawn, slot in slots[..rotation.filled_slots(slots, ads)] {
-    invariant layers.size == drawn and lefts == lefts_after(drawn, ads, layers)
-
-    (layer, after) = Layer.following(lefts, slot)
-    layers.push(layer)
-    lefts = after
-  }
-
-  Estimator { slots: proof_only(slots), ads, layers, full_page_count: lefts.size }
+  Estimator { slots: proof_only(slots), ads, layers: layers_of(slots, ads) }
 }
 
 // What a page comes to if one of a tier's `count` ads wins the slot.
@@ -327,22 +227,22 @@ proof fn page_is_capped(
 
 // Returns a ceiling for each page, given those for the next layer's pages and what each tier's win
 // is worth in this slot.
-fn Layer.ceilings(self, worth: [Int], later: [Int], region: Region) -> List<Int> {
+fn layer_ceilings(layer: Layer, worth: [Int], later: [Int], region: Region) -> List<Int> {
   require worth.size == region.ranges.size
   claim every margin: Margin {
     every slots: List<Slot> {
       if margin.step > 0
-          and are_ceilings(later, @after, margin, slots, region.bounds())
+          and are_ceilings(later, layer.after, margin, slots, region.bounds())
           and every tier in 0..worth.size {
-            margin.worth(@slot, tier) <= worth[tier] * margin.step
+            margin.worth(layer.slot, tier) <= worth[tier] * margin.step
           } {
-        are_ceilings(result, @before, margin, [@slot] + slots, region.bounds())
+        are_ceilings(result, layer.before, margin, [layer.slot] + slots, region.bounds())
       }
     }
   }
 
   var ceilings = List<Int>()
-  for at, picks in @pages {
+  for at, picks in layer.pages {
     branches = List.filled_by(picks.size, tier => {
       Branch { count: picks[tier].count, value: worth[tier] + later[picks[tier].next] }
     })
@@ -351,11 +251,11 @@ fn Layer.ceilings(self, worth: [Int], later: [Int], region: Region) -> List<Int>
     prove every margin: Margin {
       every slots: List<Slot> {
         if margin.step > 0
-            and are_ceilings(later, @after, margin, slots, region.bounds())
+            and are_ceilings(later, layer.after, margin, slots, region.bounds())
             and every tier in 0..worth.size {
-              margin.worth(@slot, tier) <= worth[tier] * margin.step
+              margin.worth(layer.slot, tier) <= worth[tier] * margin.step
             } {
-          is_ceiling(ceiling, @before[at], margin, [@slot] + slots, region.bounds())
+          is_ceiling(ceiling, layer.before[at], margin, [layer.slot] + slots, region.bounds())
         }
       }
     } by {
@@ -364,9 +264,9 @@ fn Layer.ceilings(self, worth: [Int], later: [Int], region: Region) -> List<Int>
         branches.map(branch => Int(branch.count)),
         branches.map(branch => branch.value),
         picks,
-        @slot,
-        @before[at],
-        @after,
+        layer.slot,
+        layer.before[at],
+        layer.after,
         worth,
         later,
         margin,
@@ -395,7 +295,7 @@ fn Estimator.ceiling(self, terms: Terms, step: Nat, region: Region) -> Int {
   spec margin = terms.in_steps_of(step.value())
   spec drawn = @slots[..@layers.size]
   spec full = lefts_after(@layers.size, @ads, @layers)
-  var later = List.filled(@full_page_count, 0)
+  var later = List.filled(full_page_count(@layers), 0)
   prove every left in full {
     is_ceiling(0, left, margin, drawn[@layers.size..], region.bounds())
   } by {
@@ -417,7 +317,7 @@ fn Estimator.ceiling(self, terms: Terms, step: Nat, region: Region) -> Int {
       (if tier == terms.tier { gain } else { 0 }) - (if tier == terms.versus { loss } else { 0 })
     })
 
-    later = layer.ceilings(worth, later, region)
+    later = layer_ceilings(layer, worth, later, region)
   }
 
   later[0]

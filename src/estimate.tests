@@ -2,6 +2,7 @@ import random
 import ./fraction { Fraction, quotient }
 import ./model { SmallStrip }
 import ./promises
+import ./rotation
 import ./samples { Shape }
 import ./site { Multiple, full_visibility }
 

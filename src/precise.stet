@@ -45,22 +45,22 @@ fn precise_average(picks: [Pick], values: [Integer], cone: Cone) -> Integer {
 }
 
 // Returns a ceiling for each page, given those for the next layer's pages.
-fn Layer.precise_ceilings(self, terms: Terms, later: [Integer], cone: Cone) -> List<Integer> {
+fn precise_ceilings(layer: Layer, terms: Terms, later: [Integer], cone: Cone) -> List<Integer> {
   spec margin = terms.in_steps_of(1)
   claim every slots: List<Slot> {
-    if are_ceilings(values_of(later), @after, margin, slots, cone.bounds()) {
-      are_ceilings(values_of(result), @before, margin, [@slot] + slots, cone.bounds())
+    if are_ceilings(values_of(later), layer.after, margin, slots, cone.bounds()) {
+      are_ceilings(values_of(result), layer.before, margin, [layer.slot] + slots, cone.bounds())
     }
   }
 
-  worth = List.filled_by(cone.spans.size, tier => terms.worth(@slot, tier))
+  worth = List.filled_by(cone.spans.size, tier => terms.worth(layer.slot, tier))
   var ceilings = List<Integer>()
-  for at, picks in @pages {
+  for at, picks in layer.pages {
     values = List.filled_by(picks.size, tier => worth[tier].add(later[picks[tier].next]))
     ceiling = precise_average(picks, values, cone)
     prove every slots: List<Slot> {
-      if are_ceilings(values_of(later), @after, margin, slots, cone.bounds()) {
-        is_ceiling(ceiling.value(), @before[at], margin, [@slot] + slots, cone.bounds())
+      if are_ceilings(values_of(later), layer.after, margin, slots, cone.bounds()) {
+        is_ceiling(ceiling.value(), layer.before[at], margin, [layer.slot] + slots, cone.bounds())
       }
     } by {
       page_is_capped(
@@ -68,9 +68,9 @@ fn Layer.precise_ceilings(self, terms: Terms, later: [Integer], cone: Cone) -> L
         picks.map(pick => Int(pick.count)),
         values_of(values),
         picks,
-        @slot,
-        @before[at],
-        @after,
+        layer.slot,
+        layer.before[at],
+        layer.after,
         values_of(worth),
         values_of(later),
         margin,
@@ -120,7 +120,7 @@ fn Estimator.precise_ceiling(self, cone: Cone, promise: Promise, fineness: Nat) 
   spec margin = terms.in_steps_of(1)
   spec drawn = @slots[..@layers.size]
   spec full = lefts_after(@layers.size, @ads, @layers)
-  var later = List.filled(@full_page_count, Integer.from_int(0))
+  var later = List.filled(full_page_count(@layers), Integer.from_int(0))
   prove every left in full {
     is_ceiling(0, left, margin, drawn[@layers.size..], cone.bounds())
   } by {
@@ -136,7 +136,7 @@ fn Estimator.precise_ceiling(self, cone: Cone, promise: Promise, fineness: Nat) 
       cone.bounds(),
     )
 
-    later = layer.precise_ceilings(terms, later, cone)
+    later = precise_ceilings(layer, terms, later, cone)
   }
 
   if later[0].negative {
