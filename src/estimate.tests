@@ -21,10 +21,12 @@ fn expect_close(slots: [Slot], ads: [AdCount], weights: [Weight]) {
     step = Fraction { numerator: size, denominator: nat(full_visibility.units) }
     given = steps(buyer.times(Fraction(ads[tier], 1)).times(Fraction(7, 1)), step)
     owed = steps(other.times(Fraction(ads[versus], 1)).times(Fraction(3, 1)), step)
-    error = estimator.ceiling(terms, size, Region.only(weights)) - (given - owed)
+    region = Region.only(weights)
+    error = estimator.work_backward(Quick { terms, step: size, region }) - (given - owed)
     expect 0 <= error <= 1 + slots.size * (2 + ads.size * ads.size)
 
-    unopposed = estimator.ceiling(Terms { ..terms, debit: Nat.zero() }, size, Region.only(weights))
+    only_credit = Terms { ..terms, debit: Nat.zero() }
+    unopposed = estimator.work_backward(Quick { terms: only_credit, step: size, region })
     expect (unopposed == 0) == buyer.is_zero()
   }
 }
