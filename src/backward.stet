@@ -131,8 +131,22 @@ fn layer_ceilings<A: Arithmetic>(arithmetic: A, layer: Layer, later: [A.Number])
 
   worth = arithmetic.worth(layer.slot)
   var ceilings = List<A.Number>()
+  ceilings.reserve(layer.pages.size)
+
+  // One list does for every page, since this is the search's inner loop.
+  var values = List<A.Number>()
+  values.reserve(worth.size)
   for at, picks in layer.pages {
-    values = List.filled_by(picks.size, tier => A.sum(worth[tier], later[picks[tier].next]))
+    values.clear()
+    for tier, pick in picks {
+      invariant values.size == tier and every done in 0..tier {
+        picks[done].next < later.size
+          and A.value(values[done]) == A.value(worth[done]) + A.value(later[picks[done].next])
+      }
+
+      values.push(A.sum(worth[tier], later[pick.next]))
+    }
+
     ceiling = arithmetic.highest_average(picks, values)
     prove every slots: List<Slot> {
       if are_ceilings(values_of<A>(later), layer.after, margin, slots, bounds) {

@@ -56,13 +56,8 @@ fn Estimator.terms(self, promise: Promise, factor: Nat) -> Terms {
   }
 }
 
-// Says whether a ceiling is so near zero that rounding alone may have kept it from being below.
-fn Estimator.is_in_doubt(self, ceiling: Int) -> Bool {
-  0 <= ceiling <= 1 + @layers.size * (2 + @ads.size * @ads.size)
-}
-
 // A promise is broken all over the bounds if its margin is below zero, or if buyers get nothing.
-proof fn low_ceiling_breaks(
+proof fn is_broken_throughout(
   estimator: Estimator,
   promise: Promise,
   factor: Int,
@@ -99,7 +94,7 @@ fn Estimator.precise_ceiling(self, cone: Cone, promise: Promise, fineness: Nat) 
   if ceiling.negative {
     prove not ceiling.magnitude.is_zero()
     spec margin = terms.in_steps_of(1)
-    proof low_ceiling_breaks(
+    proof is_broken_throughout(
       self,
       promise,
       fineness.value(),
@@ -112,6 +107,57 @@ fn Estimator.precise_ceiling(self, cone: Cone, promise: Promise, fineness: Nat) 
   ceiling
 }
 
+// A ceiling on a promise's margin in `steps` of size `step`, and a precise one if that's in doubt.
+data Ceiling { steps: Int, step: Nat, precise: Integer? }
+
+fn Ceiling.is_negative(self) -> Bool { @precise?.negative else (@steps < 0) }
+
+// Returns a ceiling on the margin of a promise that applies, for the region's sets and their
+// multiples. This alone chooses between quick and precise numbers. A fineness takes time to work
+// out, so it's only asked for if it's needed.
+fn Estimator.ceiling(self, promise: Promise, region: Region, fineness: fn() -> Nat) -> Ceiling {
+  require region.ranges.size == @ads.size, @ads[promise.tier] > 0, @ads[promise.versus] > 0
+  claim every weights: List<Weight> {
+    if result.is_negative() and region.bounds().hold(weights) {
+      true_verdict(@slots, @ads, weights, promise) is :broken
+    }
+  }
+
+  terms = @terms(promise, nat(1))
+  step = @step(terms)
+  steps = @work_backward(Quick { terms, step, region })
+  if @is_in_doubt(steps) {
+    return Ceiling {
+      steps,
+      step,
+      precise: @precise_ceiling(Cone.over(region), promise, fineness()),
+    }
+  }
+
+  spec margin = terms.in_steps_of(step.value())
+  if steps < 0 {
+    proof is_broken_throughout(self, promise, 1, margin, steps, region.bounds())
+  }
+
+  Ceiling { steps, step, precise: none }
+}
+
+// Says whether the buyers of a promise that applies get no exposure, by a margin that has no debit.
+fn Estimator.is_never_seen(self, promise: Promise, region: Region, step: Nat) -> Bool {
+  require region.ranges.size == @ads.size, @ads[promise.tier] > 0, @ads[promise.versus] > 0
+  claim every weights: List<Weight> {
+    if result and region.bounds().hold(weights) {
+      true_verdict(@slots, @ads, weights, promise) is :broken
+    }
+  }
+
+  terms = Terms { ..@terms(promise, nat(1)), debit: Nat.zero() }
+  if @work_backward(Quick { terms, step, region }) != 0 { return false }
+
+  proof is_broken_throughout(self, promise, 1, terms.in_steps_of(step.value()), 0, region.bounds())
+  true
+}
+
 fn Estimator.is_always_broken(self, promise: Promise, region: Region) -> Bool {
   require region.ranges.size == @ads.size
   claim every weights: List<Weight> {
@@ -121,26 +167,10 @@ fn Estimator.is_always_broken(self, promise: Promise, region: Region) -> Bool {
   if @ads[promise.tier] == 0 or @ads[promise.versus] == 0 { return false }
 
   proof region.is_within_bounds()
-  var terms = @terms(promise, nat(1))
-  step = @step(terms)
-  var ceiling = @work_backward(Quick { terms, step, region })
-  if @is_in_doubt(ceiling)
-      and @precise_ceiling(Cone.over(region), promise, @fineness(region)).negative {
-    return true
-  }
-
-  if ceiling > 0 { return false }
+  ceiling = @ceiling(promise, region, () => @fineness(region))
 
   // A margin of zero keeps the promise, unless buyers are never seen.
-  if ceiling == 0 {
-    terms.debit = Nat.zero()
-    ceiling = @work_backward(Quick { terms, step, region })
-    if ceiling != 0 { return false }
-  }
-
-  spec margin = terms.in_steps_of(step.value())
-  proof low_ceiling_breaks(self, promise, 1, margin, ceiling, region.bounds())
-  true
+  ceiling.is_negative() or (ceiling.steps == 0 and @is_never_seen(promise, region, ceiling.step))
 }
 
 // Returns true only if every set in the region breaks a promise by the true chances too.
@@ -158,8 +188,8 @@ pub fn Estimator.rules_out(self, offered: [Promise], region: Region) -> Bool {
   false
 }
 
-// Returns a ceiling on the margin of a promise that applies, for all of the cone's sets. It's in
-// the units of `precise_ceiling`, but that's only called where the quick one won't do.
+// Returns a ceiling on `fineness` times the margin of a promise that applies, for all of the cone's
+// sets. So ceilings that were worked out in different numbers can be compared.
 pub fn Estimator.ceiling_in(self, cone: Cone, promise: Promise, fineness: Nat) -> Integer {
   require cone.spans.size == @ads.size, @ads[promise.tier] > 0, @ads[promise.versus] > 0
   claim every weights: List<Weight> {
@@ -168,22 +198,8 @@ pub fn Estimator.ceiling_in(self, cone: Cone, promise: Promise, fineness: Nat) -
     }
   }
 
+  // Quick numbers can't hold a span that's too large for a weight.
   region = cone.as_region() else return @precise_ceiling(cone, promise, fineness)
-  terms = @terms(promise, nat(1))
-  step = @step(terms)
-  ceiling = @work_backward(Quick { terms, step, region })
-  if @is_in_doubt(ceiling) { return @precise_ceiling(cone, promise, fineness) }
-
-  if ceiling < 0 {
-    proof low_ceiling_breaks(
-      self,
-      promise,
-      1,
-      terms.in_steps_of(step.value()),
-      ceiling,
-      cone.bounds(),
-    )
-  }
-
-  step.mul(fineness).to_integer().mul_int(ceiling)
+  Ceiling { steps, step, precise } = @ceiling(promise, region, () => fineness)
+  precise else step.mul(fineness).to_integer().mul_int(steps)
 }

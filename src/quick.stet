@@ -38,6 +38,16 @@ fn Estimator.step(self, terms: Terms) -> Nat {
   terms.credit.add(terms.debit).mul(visibility).shr(60).add(nat(1))
 }
 
+// Says whether a ceiling is so near zero that rounding alone may have kept it from being below.
+// Each slot adds up to a step where its worth is rounded, and one where its average is. Bundling
+// adds less than `tiers` steps for each tier, as it miscounts that tier by one bundle in about
+// 2^63 / `tiers`, and values are about 2^60 steps apart at most. The last step is to spare.
+// estimate.tests measures this. It affects how soon the search ends, and never its answer.
+fn Estimator.is_in_doubt(self, ceiling: Int) -> Bool {
+  tiers = @ads.size
+  0 <= ceiling <= @layers.size * (2 + tiers * tiers) + 1
+}
+
 // Returns what a slot is worth at this rate, rounded down and up to whole steps.
 fn in_steps(rate: Nat, slot: Slot, step: Nat) -> (Int, Int) {
   claim result.0 * step.value() <= rate.value() * slot.visibility.units <= result.1 * step.value()
