@@ -241,10 +241,22 @@ fn Search.rules_out_by_ratios(self, region: Region, effort: Int) -> Bool {
   true
 }
 
-// These pace the search by ratios, so that it adds little where it doesn't help. They affect how
-// soon the search ends, and never its answer.
+// Neither way of searching is always the quicker, so ratios get a turn whenever the number of
+// regions that were cut doubles. That adds little where they don't help. The pace affects how soon
+// the search ends, and never its answer.
+type Pace { cuts: Int = 0, next_turn: Int = first_turn }
+
 const first_turn = 64
 const cuts_per_cone = 4
+
+// Counts a cut. If that gives the ratios a turn, returns how many cones they may look at.
+fn Pace.count_cut(edit self) -> Int? {
+  @cuts += 1
+  if @cuts < @next_turn { return none }
+
+  @next_turn *= 2
+  @cuts / cuts_per_cone
+}
 
 // Roughly how much a tier's weight moves the promised multiples. One that no promise names only
 // crowds both sides. This affects how soon the search ends, and never its answer.
@@ -293,8 +305,7 @@ pub fn find_weights(site: Site, range: Range) -> List<Weight>? {
   whole = Region { ranges: List.filled(today.size, range) }
   leads.add(Lead(whole, today))
 
-  // Neither way of searching is always the quicker, so ratios get a turn whenever the cuts double.
-  var cuts = 0, next_turn = first_turn
+  var pace = Pace {}
   loop {
     invariant every lead in leads.heap.items() { lead.is_sound(range, today) }
 
@@ -328,11 +339,8 @@ pub fn find_weights(site: Site, range: Range) -> List<Weight>? {
     }
 
     if is_ruled_out(site, obstacle, lead.region) { continue }
-
-    cuts += 1
-    if cuts == next_turn {
-      if search.rules_out_by_ratios(whole, cuts / cuts_per_cone) { return none }
-      next_turn *= 2
+    if pace.count_cut() is some(effort) and search.rules_out_by_ratios(whole, effort) {
+      return none
     }
 
     (lower, upper) = lead.region.halves(tier)

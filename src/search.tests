@@ -48,6 +48,15 @@ test "own weights that break a promise are refused promptly, however slight the 
   expect find_weights(site, Range { low: 1, high: 1_000_000 }) is none
 }
 
+test "ratios get a turn whenever the cuts double, and twice the effort each time" {
+  var pace = Pace {}, turns = List<(Int, Int)>()
+  for cut in 1..=300 {
+    if pace.count_cut() is some(effort) { turns.push((cut, effort)) }
+  }
+
+  expect turns == [(64, 16), (128, 32), (256, 64)]
+}
+
 fn nearest_by_model(site: Site, range: Range) -> List<Weight>? {
   for set in sets_in_order(site, range) {
     if site.categories.all(category => model.keeps_promises(site, category, set)) { return set }
