@@ -1,5 +1,6 @@
 // Chances depend only on the ratios of the weights. A cone holds all the sets whose ratios are
 // within some bounds, however large the weights themselves are.
+// The top of search.stet says how regions, cones and bounds fit together.
 import big { Nat }
 import ./drawing { Ratio }
 import ./fraction { Fraction, is_between, nat }

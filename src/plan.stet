@@ -56,7 +56,7 @@ spec fn is_ready_for_first_ad(site: Site, category: Category, length: Int, set: 
 
 // Says that a plan may give the category this length and this set of weights, and that they keep
 // all its promises and hide no buyer. It may always keep its present length.
-spec fn will_do(
+spec fn is_candidate(
   site: Site,
   category: Category,
   limits: Limits,
@@ -72,7 +72,7 @@ spec fn will_do(
 
 pub spec fn has_no_plan(site: Site, category: Category, limits: Limits) -> Bool {
   every length: Int {
-    every set: List<Weight> { not will_do(site, category, limits, length, set) }
+    every set: List<Weight> { not is_candidate(site, category, limits, length, set) }
   }
 }
 
@@ -83,10 +83,10 @@ pub spec fn is_best(site: Site, category: Category, limits: Limits, planned: Cat
   today = category.true_weights(site.weights)
   planned.name == category.name
     and planned.ads == category.ads
-    and will_do(site, category, limits, length_of(planned, site), weights)
+    and is_candidate(site, category, limits, length_of(planned, site), weights)
     and every length: Int {
       every set: List<Weight> {
-        if will_do(site, category, limits, length, set) {
+        if is_candidate(site, category, limits, length, set) {
           length < length_of(planned, site)
             or (length == length_of(planned, site) and search.is_preferred(weights, set, today))
         }
@@ -201,7 +201,7 @@ fn for_category(site: Site, category: Category, limits: Limits) -> Category? {
   // Each length has to be tried, since a strip can be too short for a promise as well as too long.
   for length in reverse min(limits.min_slots, present)..present + 1 {
     invariant every longer in length..present + 1 {
-      every set: List<Weight> { not will_do(site, category, limits, longer, set) }
+      every set: List<Weight> { not is_candidate(site, category, limits, longer, set) }
     }
 
     if counts.any(ads => hides_buyer(site, category, ads, length)) { continue }

@@ -1,4 +1,5 @@
 // Many sets of weights at once, so that a search can deal with them together.
+// The top of search.stet says how regions, cones and bounds fit together.
 import ./drawing { Ratio }
 import ./site { Category, Weight }
 

@@ -4,6 +4,17 @@
 // If that goes on for long, it also tries to rule out the whole range by the weights' ratios.
 //
 // These are the shared weights. A category's own weights and length stay as they are.
+//
+// Many sets of weights at once come in three forms:
+// - A `Region` has a range of whole numbers for each tier. This module searches regions.
+// - A `Cone` has the sets of any size whose ratios are within its spans. ratios.stet searches
+//   cones.
+// - `Bounds` is how a proof sees either of those, so that one proof does for both. It never runs.
+//
+// Both searches ask estimate.stet for a ceiling on a promise's margin, and drop a region or a cone
+// where that's below zero. It counts in quick.stet's numbers where it can. It uses precise.stet's
+// where those are in doubt, or a cone's spans are too large for a region. margins.stet proves, over
+// `Bounds`, that such a ceiling breaks the promise. Only promises.stet's exact check accepts a set.
 import parallel
 import ./estimate { Estimator }
 import ./promises
@@ -15,7 +26,7 @@ pub spec fn keeps_every_promise(site: Site, weights: [Weight]) -> Bool {
   every category in site.categories { promises.keeps_all_in(site, category, weights) }
 }
 
-// A set that the search mustn't miss.
+// Says that the set is in the range and keeps every promise, so that the search may propose it.
 pub spec fn will_do(site: Site, range: Range, set: [Weight]) -> Bool {
   set.size == site.weights.size and range.has_all(set) and keeps_every_promise(site, set)
 }
@@ -43,12 +54,9 @@ pub spec fn is_preferred(a: [Weight], b: [Weight], today: [Weight]) -> Bool {
 }
 
 pub spec fn is_nearest(site: Site, range: Range, weights: [Weight]) -> Bool {
-  weights.size == site.weights.size
-    and range.has_all(weights)
-    and keeps_every_promise(site, weights)
-    and every set: List<Weight> {
-      if will_do(site, range, set) { is_preferred(weights, set, site.weights) }
-    }
+  will_do(site, range, weights) and every set: List<Weight> {
+    if will_do(site, range, set) { is_preferred(weights, set, site.weights) }
+  }
 }
 
 // A region that's still in question, with its nearest set and that set's total change.
@@ -356,9 +364,7 @@ pub spec fn none_will_do(site: Site, range: Range) -> Bool {
 }
 
 pub spec fn can_be_satisfied(site: Site, range: Range) -> Bool {
-  any set: List<Weight> {
-    set.size == site.weights.size and range.has_all(set) and keeps_every_promise(site, set)
-  }
+  any set: List<Weight> { will_do(site, range, set) }
 }
 
 fn is_hopeless(site: Site, category: Category, range: Range) -> Bool {
