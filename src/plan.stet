@@ -9,7 +9,20 @@ import ./site { AdCount, Category, Site, SlotCount, Weight }
 pub data Limits {
   range: Range,
   min_slots: SlotCount,
-  first_ad: Bool = false,  // the promises also have to be kept once any one empty tier gets an ad
+  // Settings also have to keep the promises, and hide no paid tier, once any one empty tier gets an
+  // ad.
+  first_ad: Bool = false,
+}
+
+// Says that `ads` is what the real counts become when any one empty tier gets an ad.
+spec fn is_after_first_ad(ads: [AdCount], real: [AdCount]) -> Bool {
+  any tier in 0..real.size { real[tier] == 0 and ads == real.with_item_at(tier, 1) }
+}
+
+// Says that a category's settings have to serve these ad counts. The real ones are always among
+// them, since a first ad can mend a promise that would be broken until it came.
+spec fn is_planned_for(ads: [AdCount], real: [AdCount], limits: Limits) -> Bool {
+  ads == real or (limits.first_ad and is_after_first_ad(ads, real))
 }
 
 spec fn length_of(category: Category, site: Site) -> Int { category.true_strip(site.slots).size }
@@ -45,15 +58,6 @@ spec fn serves(site: Site, category: Category, ads: [AdCount], length: Int, set:
   keeps_promises(site, ads, length, set) and hides_no_buyer(site, category, ads, length, set)
 }
 
-// Says that the settings serve whichever of the tiers with no ads is the first to get one.
-spec fn is_ready_for_first_ad(site: Site, category: Category, length: Int, set: [Weight]) -> Bool {
-  every tier in 0..category.ads.size {
-    if category.ads[tier] == 0 {
-      serves(site, category, category.ads.with_item_at(tier, 1), length, set)
-    }
-  }
-}
-
 // Says that a plan may give the category this length and this set of weights, and that they keep
 // all its promises and hide no buyer. It may always keep its present length.
 spec fn is_candidate(
@@ -66,8 +70,9 @@ spec fn is_candidate(
   (length == length_of(category, site) or limits.min_slots <= length < length_of(category, site))
     and set.size == site.weights.size
     and limits.range.has_all(set)
-    and serves(site, category, category.ads, length, set)
-    and (not limits.first_ad or is_ready_for_first_ad(site, category, length, set))
+    and every ads: List<AdCount> {
+      if is_planned_for(ads, category.ads, limits) { serves(site, category, ads, length, set) }
+    }
 }
 
 pub spec fn has_no_plan(site: Site, category: Category, limits: Limits) -> Bool {
@@ -104,25 +109,19 @@ spec fn keeps_buyers_seen(site: Site, today: Category, planned: Category, ads: [
   }
 }
 
-// Returns the ad counts that the same settings have to serve. The real ones are always among them,
-// since a first ad can mend a promise that would be broken until it came.
+// Returns all the ad counts that the same settings have to serve, and no others.
 fn counts_to_serve(ads: [AdCount], limits: Limits) -> List<List<AdCount>> {
-  claim result.has(ads)
-  claim every tier in 0..ads.size {
-    if limits.first_ad and ads[tier] == 0 { result.has(ads.with_item_at(tier, 1)) }
-  }
-
-  // Nothing else is asked of the settings.
-  claim every served in result {
-    served == ads
-      or (limits.first_ad
-        and any tier in 0..ads.size { ads[tier] == 0 and served == ads.with_item_at(tier, 1) })
-  }
+  claim every served: List<AdCount> { result.has(served) == is_planned_for(served, ads, limits) }
 
   var counts: List<List<AdCount>> = [copy ads]
   if not limits.first_ad { return counts }
 
   for tier, count in ads {
+    invariant counts.has(ads) and every served in counts { is_planned_for(served, ads, limits) }
+    invariant every done in 0..tier {
+      if ads[done] == 0 { counts.has(ads.with_item_at(done, 1)) }
+    }
+
     if count > 0 { continue }
 
     var supposed = copy ads
@@ -253,10 +252,9 @@ pub fn for_site(site: Site, limits: Limits) -> Plan {
   // Nor, if they planned for it, does the first sale in an empty tier break one.
   claim if limits.first_ad {
     every category in result.site.categories {
-      result.unplanned.has(category.name) or every tier in 0..category.ads.size {
-        if category.ads[tier] == 0 {
-          sold = Category { ..category, ads: category.ads.with_item_at(tier, 1) }
-          promises.keeps_all_in(result.site, sold, result.site.weights)
+      result.unplanned.has(category.name) or every ads: List<AdCount> {
+        if is_after_first_ad(ads, category.ads) {
+          promises.keeps_all_in(result.site, Category { ..category, ads }, result.site.weights)
         }
       }
     }
@@ -264,17 +262,11 @@ pub fn for_site(site: Site, limits: Limits) -> Plan {
 
   // No buyer who is seen today vanishes, and nor does a first ad that was planned for.
   claim every at, today in site.categories {
-    keeps_buyers_seen(site, today, result.site.categories[at], today.ads)
-      and every tier in 0..today.ads.size {
-        if limits.first_ad and today.ads[tier] == 0 {
-          keeps_buyers_seen(
-            site,
-            today,
-            result.site.categories[at],
-            today.ads.with_item_at(tier, 1),
-          )
-        }
+    every ads: List<AdCount> {
+      if ads == today.ads or (limits.first_ad and is_after_first_ad(ads, today.ads)) {
+        keeps_buyers_seen(site, today, result.site.categories[at], ads)
       }
+    }
   }
 
   // No supposed ad gets into the planned site.
