@@ -54,6 +54,17 @@ spec fn hides_no_buyer(
   }
 }
 
+// The paid-tier rule again, as the harm that must never happen. `hides_no_buyer` defines which
+// settings count, so if it had a slip, the code would follow it and `is_best` would still hold.
+// This goes by the category that a plan really gives, and doesn't call that, so it would catch one.
+spec fn keeps_buyers_seen(site: Site, today: Category, planned: Category, ads: [AdCount]) -> Bool {
+  every promise in site.promises {
+    if is_seen(today.true_strip(site.slots), ads, today.true_weights(site.weights), promise.tier) {
+      is_seen(planned.true_strip(site.slots), ads, planned.true_weights(site.weights), promise.tier)
+    }
+  }
+}
+
 spec fn serves(site: Site, category: Category, ads: [AdCount], length: Int, set: [Weight]) -> Bool {
   keeps_promises(site, ads, length, set) and hides_no_buyer(site, category, ads, length, set)
 }
@@ -99,16 +110,6 @@ pub spec fn is_best(site: Site, category: Category, limits: Limits, planned: Cat
     }
 }
 
-// Says that with these ads, each paid tier that's seen by the settings of `today` is also seen by
-// those of `planned`.
-spec fn keeps_buyers_seen(site: Site, today: Category, planned: Category, ads: [AdCount]) -> Bool {
-  every promise in site.promises {
-    if is_seen(today.true_strip(site.slots), ads, today.true_weights(site.weights), promise.tier) {
-      is_seen(planned.true_strip(site.slots), ads, planned.true_weights(site.weights), promise.tier)
-    }
-  }
-}
-
 // Returns all the ad counts that the same settings have to serve, and no others.
 fn counts_to_serve(ads: [AdCount], limits: Limits) -> List<List<AdCount>> {
   claim every served: List<AdCount> { result.has(served) == is_planned_for(served, ads, limits) }
@@ -151,29 +152,30 @@ fn trial_site(site: Site, category: Category, counts: [List<AdCount>], length: S
   }
 }
 
+// Weights can't hide a tier, so only a shorter strip can.
+proof fn present_strip_hides_no_buyer(site: Site, category: Category, ads: [AdCount]) {
+  (present, today) = (category.true_strip(site.slots), category.true_weights(site.weights))
+
+  claim every set: List<Weight> { hides_no_buyer(site, category, ads, present.size, set) } by {
+    prove every promise in site.promises {
+      is_seen(present, ads, set, promise.tier) == is_seen(present, ads, today, promise.tier)
+    } by {
+      sight.weights_do_not_matter(present, ads, set, today, promise.tier)
+    }
+  }
+}
+
 // Says whether cutting the strip to this length takes all the exposure from a paid tier's ads.
 fn hides_buyer(site: Site, category: Category, ads: [AdCount], length: Size) -> Bool {
   claim every set: List<Weight> {
     result == not hides_no_buyer(site, category, ads, length, set)
   }
 
+  // This case is only for speed. Every category tries its present strip first, and the test below
+  // would work out that strip's exact chances just to find that it hides nobody.
   present = category.strip(site.slots)
   if length == present.size {
-    prove every set: List<Weight> {
-      every promise in site.promises {
-        is_seen(present, ads, set, promise.tier)
-          == is_seen(present, ads, category.true_weights(site.weights), promise.tier)
-      }
-    } by {
-      sight.weights_do_not_matter(
-        present,
-        ads,
-        set,
-        category.true_weights(site.weights),
-        promise.tier,
-      )
-    }
-
+    proof present_strip_hides_no_buyer(site, category, ads)
     return false
   }
 
