@@ -2,9 +2,12 @@
 import cli
 import io
 import system
+import ./check_report { check }
 import ./plan { Limits }
+import ./plan_report { plan_as_json, plan_in_words }
 import ./region { Range }
 import ./report { Notation, Report }
+import ./search_report { proposal }
 import ./site { Site, SlotCount, Weight }
 import ./site_file
 
@@ -68,19 +71,17 @@ fn run(command: Command) -> Report {
   claim if succeeds {
     any read_site(_) returned site {
       match command {
-        :check(_, _) => any report.check(about, _) returned made {
-          about == site and made == result
-        }
-        :search(_, options) => any report.proposal(about, range, _) returned made {
+        :check(_, _) => any check(about, _) returned made { about == site and made == result }
+        :search(_, options) => any proposal(about, range, _) returned made {
           about == site
             and range.low == options.min
             and range.high == options.max
             and made == result
         }
-        :plan(_, options) if options.json => any report.plan_as_json(about, limits) returned made {
+        :plan(_, options) if options.json => any plan_as_json(about, limits) returned made {
           about == site and options.asks_for(limits) and made == result
         }
-        :plan(_, options) => any report.plan_in_words(about, limits, _) returned made {
+        :plan(_, options) => any plan_in_words(about, limits, _) returned made {
           about == site and options.asks_for(limits) and made == result
         }
       }
@@ -88,18 +89,18 @@ fn run(command: Command) -> Report {
   }
 
   match command {
-    :check(file, options) => report.check(read_site(file), notation(options.exact))
+    :check(file, options) => check(read_site(file), notation(options.exact))
     :search(file, options) => {
       range = Range { low: options.min, high: options.max }
-      report.proposal(read_site(file), range, notation(options.exact))
+      proposal(read_site(file), range, notation(options.exact))
     }
     :plan(file, options) => {
       range = Range { low: options.min, high: options.max }
       limits = Limits { range, min_slots: options.min_slots, first_ad: options.first_ad }
       if options.json {
-        report.plan_as_json(read_site(file), limits)
+        plan_as_json(read_site(file), limits)
       } else {
-        report.plan_in_words(read_site(file), limits, notation(options.exact))
+        plan_in_words(read_site(file), limits, notation(options.exact))
       }
     }
   }
