@@ -152,7 +152,7 @@ fn summary(site: Site, outcomes: [Outcome]) -> Text {
 
 // Shows each category's chances and promises, and then lists the promises that are broken.
 pub fn check(site: Site, notation: Notation) -> Report {
-  claim result.is_kept == keeps_every_promise(site, site.weights)
+  claim result.is_goal_met == keeps_every_promise(site, site.weights)
 
   // The report ends with the summary of the true verdicts.
   claim any summary(about, outcomes) returned ending {
@@ -178,6 +178,6 @@ pub fn check(site: Site, notation: Notation) -> Report {
 
   Report {
     text: text + summary(site, outcomes),
-    is_kept: outcomes.all(outcome => outcome.ruling.is_kept),
+    is_goal_met: outcomes.all(outcome => outcome.ruling.is_kept),
   }
 }

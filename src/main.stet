@@ -44,8 +44,8 @@ CheckOptions is cli.Cli
 SearchOptions is cli.Cli
 PlanOptions is cli.Cli
 
-const exit_kept: u8 = 0
-const exit_broken: u8 = 1
+const exit_goal_met: u8 = 0
+const exit_goal_missed: u8 = 1
 const exit_bad_input: u8 = 2
 const exit_lost_output: u8 = 3
 
@@ -118,7 +118,7 @@ fn respond(command: Command) -> u8 {
   // Exit codes 0 and 1 mean that the whole report was printed, and say what it found.
   claim if result <= 1 {
     any run(_) returned findings {
-      io.printed() == findings.text.bytes and (result == 0) == findings.is_kept
+      io.printed() == findings.text.bytes and (result == 0) == findings.is_goal_met
     }
   }
 
@@ -131,7 +131,7 @@ fn respond(command: Command) -> u8 {
     return exit_lost_output
   }
 
-  if findings.is_kept { exit_kept } else { exit_broken }
+  if findings.is_goal_met { exit_goal_met } else { exit_goal_missed }
 }
 
 fn main() -> u8 {

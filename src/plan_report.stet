@@ -33,6 +33,10 @@ fn changes(site: Site, planned: Site) -> Text {
   "Categories to change: {lines.size} of {site.categories.size}\n{lines.join("")}"
 }
 
+fn no_plan_count(found: Plan) -> Text {
+  "Categories with no plan: {found.unplanned.size} of {found.site.categories.size}"
+}
+
 fn no_plan(found: Plan) -> Text {
   claim if found.unplanned.is_empty() {
     result == ""
@@ -44,7 +48,7 @@ fn no_plan(found: Plan) -> Text {
 
   if found.unplanned.is_empty() { return "" }
 
-  var text = "Categories with no plan: {found.unplanned.size} of {found.site.categories.size}\n"
+  var text = "{no_plan_count(found)}\n"
   for name in found.unplanned { text.add(name_line(name)) }
 
   text
@@ -60,15 +64,14 @@ fn reminder(found: Plan) -> Text {
 
   if found.unplanned.is_empty() { return "" }
 
-  share = "{found.unplanned.size} of {found.site.categories.size}"
-  "\nCategories with no plan: {share} (listed above)\n"
+  "\n{no_plan_count(found)} (listed above)\n"
 }
 
 // Lists the categories to change and those with no plan, and then shows the planned site's check.
 pub fn plan_in_words(site: Site, limits: Limits, notation: Notation) -> Report {
   claim any plan.for_site(_, _) returned found {
     found.is_right_for(site, limits)
-      and result.is_kept == found.unplanned.is_empty()
+      and result.is_goal_met == found.unplanned.is_empty()
       and any check(about, written_in) returned checked {
         about == found.site
           and written_in == notation
@@ -78,14 +81,14 @@ pub fn plan_in_words(site: Site, limits: Limits, notation: Notation) -> Report {
   }
 
   // Nobody who reads only the last line misses that the plan failed.
-  claim if not result.is_kept { result.text.ends_with(" (listed above)\n") }
-  claim if result.text.ends_with("Every promise is kept.\n") { result.is_kept }
+  claim if not result.is_goal_met { result.text.ends_with(" (listed above)\n") }
+  claim if result.text.ends_with("Every promise is kept.\n") { result.is_goal_met }
 
   found = plan.for_site(site, limits)
   checked = check(found.site, notation)
   Report {
     text: "{changes(site, found.site)}{no_plan(found)}\n{checked.text}{reminder(found)}",
-    is_kept: found.unplanned.is_empty(),
+    is_goal_met: found.unplanned.is_empty(),
   }
 }
 
@@ -93,7 +96,7 @@ pub fn plan_in_words(site: Site, limits: Limits, notation: Notation) -> Report {
 pub fn plan_as_json(site: Site, limits: Limits) -> Report {
   claim any plan.for_site(_, _) returned found {
     found.is_right_for(site, limits)
-      and result.is_kept == found.unplanned.is_empty()
+      and result.is_goal_met == found.unplanned.is_empty()
       and result.aside == no_plan(found)
       and any site_file.write(about) returned text { about == found.site and result.text == text }
   }
@@ -101,7 +104,7 @@ pub fn plan_as_json(site: Site, limits: Limits) -> Report {
   found = plan.for_site(site, limits)
   Report {
     text: site_file.write(found.site),
-    is_kept: found.unplanned.is_empty(),
+    is_goal_met: found.unplanned.is_empty(),
     aside: no_plan(found),
   }
 }

@@ -18,9 +18,11 @@ pub fn Notation.multiple(self, multiple: Fraction) -> Text {
   }
 }
 
-// `is_kept` is false if a check finds a broken promise, a search finds no weights, or a plan leaves
-// out a category. `aside` is for standard error, where `text` has to be nothing but data.
-pub data Report { text: Text, is_kept: Bool, aside: Text = "" }
+pub data Report {
+  text: Text,
+  is_goal_met: Bool,  // no promise is broken, weights were found, or every category has a plan
+  aside: Text = "",   // for standard error, where `text` has to be nothing but data
+}
 
 // Names come from a file, so they could hold a line break or a terminal's escape code.
 pub fn shown(name: Str) -> Text { printf.replace_control_chars(name) }
