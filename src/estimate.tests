@@ -3,10 +3,8 @@ import ./fraction { Fraction, quotient }
 import ./model { SmallStrip }
 import ./promises
 import ./rotation
-import ./samples { Shape }
+import ./samples { Shape, open }
 import ./site { Multiple, full_visibility }
-
-const open = Slot { visibility: 1 }
 
 // Compares the ceiling with the exact margin, for each tier against the next.
 fn expect_close(slots: [Slot], ads: [AdCount], weights: [Weight]) {

@@ -280,6 +280,10 @@ pub fn planned_site(
 pub type FewAds = Int where 0 <= it <= 2
 pub type SmallWeight = Int where 1 <= it <= 6
 
+// A range of weights starts at a Low, and ends a Width above it.
+pub type Low = Int where 1 <= it <= 2
+pub type Width = Int where 0 <= it <= 3
+
 pub table Sight | visibility: Visibility {
   full          | 1
   most          | 0.85

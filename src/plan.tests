@@ -1,22 +1,10 @@
 import random
-import ./model { SmallSite }
-import ./samples { Shape }
+import ./model { Low, SmallSite, Width }
+import ./samples { Shape, open, pets }
 import ./site { AdCount, Promise, Slot }
 
-const open = Slot { visibility: 1 }
 const up_to_ten = Limits { range: Range { low: 1, high: 10 }, min_slots: 1 }
 const looking_ahead = Limits { ..up_to_ten, first_ad: true }
-
-// A site with one category, where gold is promised three times the exposure of basic.
-fn pets(slots: List<Slot>, ads: List<AdCount>, own_weights: List<Weight?> = [none, none]) -> Site {
-  Site {
-    tiers: ["basic", "gold"],
-    weights: [1, 3],
-    promises: [Promise { tier: 1, times: 3, versus: 0 }],
-    slots,
-    categories: [Category { name: "Pets", ads, own_weights }],
-  }
-}
 
 fn planned_settings(site: Site, limits: Limits) -> (SlotCount?, List<Weight?>) {
   planned = for_site(site, limits).site.categories[0]
@@ -115,8 +103,6 @@ test "a category with ads in every tier is planned alike either way" (small: Sma
   expect for_site(site, looking_ahead) == for_site(site, up_to_ten)
 }
 
-type Low = Int where 1 <= it <= 2
-type Width = Int where 0 <= it <= 3
 type FewSlots = Int where 1 <= it <= 5
 
 test "plans just what the model does by trying every length and set" (

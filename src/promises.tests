@@ -1,7 +1,6 @@
 import ./model { SmallSite }
+import ./samples { open }
 import ./site { AdCount, Multiple, Slot }
-
-const open = Slot { visibility: 1 }
 
 // Judges a promise that the second of two tiers gets this multiple.
 fn judge(times: Multiple, slots: [Slot], ads: [AdCount], weights: [Weight]) -> Verdict {

@@ -1,8 +1,8 @@
 import random
 import ./model
 import ./region { Range }
-import ./samples { Shape }
-import ./site { Site, Slot }
+import ./samples { Shape, open }
+import ./site { Site }
 
 fn is_ruled_out(site: Site, high: Weight, effort: Int) -> Bool {
   estimators = site.categories.map(category => Estimator(site.slots, category.ads))
@@ -15,7 +15,7 @@ test "a pinned ratio is ruled out just where the range has no weights that make 
   var site = samples.site(edit rng, Shape { tiers: 2, slots: 0, most_ads: 1, most_weight: 1 })
 
   // With one slot, the real multiple is the ratio of the weights, so that has to be 3125 to 512.
-  site.slots = [Slot { visibility: 1 }]
+  site.slots = [open]
   site.categories[0].ads = [40, 3]
   site.promises = [
     Promise { tier: 1, times: 6.103515625, versus: 0 },

@@ -1,8 +1,6 @@
 import random
 import ./model { FewAds, SmallStrip, SmallWeight }
-import ./samples { Shape }
-
-const open = Slot { visibility: 1 }
+import ./samples { Shape, open }
 
 fn appearances(slots: [Slot], ads: [AdCount], weights: [Weight]) -> List<Text> {
   chances(slots, ads, weights).map(tier => tier?.appearance.exact_text() else "no ads")

@@ -1,10 +1,28 @@
-// Random sites for the tests. Generated parameters tend to be small, so these are built from a seed
-// and always have the number of tiers and slots that's asked for.
+// Sites for the tests. Generated parameters tend to be small, so the random ones are built from a
+// seed and always have the number of tiers and slots that's asked for.
 import json
 import random { Rng }
 import ./model
 import ./site {
   AdCount, Category, Multiple, Promise, Site, Slot, Visibility, Weight, full_visibility,
+}
+
+pub const open = Slot { visibility: 1 }
+
+// A site with one category, where gold is promised three times the exposure of basic.
+pub fn pets(
+  slots: List<Slot>,
+  ads: List<AdCount>,
+  own_weights: List<Weight?> = [none, none],
+  shared: List<Weight> = [1, 3],
+) -> Site {
+  Site {
+    tiers: ["basic", "gold"],
+    weights: shared,
+    promises: [Promise { tier: 1, times: 3, versus: 0 }],
+    slots,
+    categories: [Category { name: "Pets", ads, own_weights }],
+  }
 }
 
 pub data Shape { tiers: Size, slots: Size, most_ads: Int, most_weight: Int, categories: Size = 1 }

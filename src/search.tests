@@ -1,50 +1,37 @@
 import random
-import ./model { SmallSite, sets_in_order, total_change }
-import ./samples { Shape }
-import ./site { AdCount, Category, Multiple, Promise, Slot, Visibility }
-
-// A site with two slots and one category, where gold is promised a multiple of basic.
-fn two_tiers(times: Multiple, ads: List<AdCount>, weights: List<Weight>) -> Site {
-  Site {
-    tiers: ["basic", "gold"],
-    weights,
-    promises: [Promise { tier: 1, times, versus: 0 }],
-    slots: [Slot { visibility: 1 }, Slot { visibility: 1 }],
-    categories: [Category { name: "Pets", ads, own_weights: [none, none] }],
-  }
-}
+import ./model { Low, SmallSite, Width, sets_in_order, total_change }
+import ./samples { Shape, open, pets }
+import ./site { Category, Promise, Slot, Visibility }
 
 test "finds the nearest weights, and both ends of the range count" {
-  site = two_tiers(3, [100, 5], [1, 3])
+  site = pets([open, open], [100, 5])
   expect find_weights(site, Range { low: 1, high: 4 }) == [1, 4]
   expect find_weights(site, Range { low: 1, high: 3 }) is none
   expect find_weights(site, Range { low: 2, high: 7 }) == [2, 7]
 }
 
 test "today's weights stay if they'll do and are in the range" {
-  site = two_tiers(3, [100, 5], [2, 20])
+  site = pets([open, open], [100, 5], shared: [2, 20])
   expect find_weights(site, Range { low: 1, high: Int.max_value() }) == [2, 20]
   expect find_weights(site, Range { low: 1, high: 10 }) == [2, 10]
 }
 
 test "no weights help where every ad always appears" {
-  expect find_weights(two_tiers(3, [1, 1], [1, 3]), Range { low: 1, high: 30 }) is none
+  expect find_weights(pets([open, open], [1, 1]), Range { low: 1, high: 30 }) is none
 }
 
 test "a shortfall that's too small for a float isn't accepted" {
-  site = two_tiers(3, [Int.max_value(), 2], [1, 3])
+  site = pets([open, open], [Int.max_value(), 2])
   expect find_weights(site, Range { low: 1, high: 4 }) == [1, 4]
 }
 
 test "a category's own weights stay fixed, even outside the range" {
-  var site = two_tiers(3, [100, 5], [9, 3])
-  site.categories[0].own_weights = [none, 20]
+  site = pets([open, open], [100, 5], own_weights: [none, 20], shared: [9, 3])
   expect find_weights(site, Range { low: 1, high: 10 }) == [6, 3]
 }
 
 test "own weights that break a promise are refused promptly, however slight the shortfall" {
-  var site = two_tiers(3, [each(100, Int.max_value()), 2], [1, 9])
-  site.categories[0].own_weights = [1, 3]
+  site = pets([open, open], [each(100, Int.max_value()), 2], own_weights: [1, 3], shared: [1, 9])
   expect find_weights(site, Range { low: 1, high: 1_000_000 }) is none
 }
 
@@ -70,9 +57,6 @@ fn hopeless_by_model(site: Site, range: Range) -> List<Text> {
     .filter(category => nearest_by_model(Site { ..site, categories: [category] }, range) is none)
     .map(category => copy category.name)
 }
-
-type Low = Int where 1 <= it <= 2
-type Width = Int where 0 <= it <= 3
 
 test "finds just what the model does by trying every set" (
   small: SmallSite,
@@ -271,7 +255,7 @@ test "where whole numbers do make that ratio, the nearest of them are found" {
     tiers: ["basic", "silver", "gold"],
     weights: [1000, 3001, 5000],
     promises: [Promise { tier: 1, times: 2, versus: 0 }, Promise { tier: 2, times: 2, versus: 1 }],
-    slots: [Slot { visibility: 1, reserved_for: [2] }, Slot { visibility: 1 }],
+    slots: [Slot { visibility: 1, reserved_for: [2] }, open],
     categories: [Category { name: "Pets", ads: [2, 1, 1], own_weights: [none, none, none] }],
   }
 
@@ -285,7 +269,7 @@ test "a ladder whose slack another category takes away is refused promptly too" 
     tiers: ["basic", "silver", "gold"],
     weights: [1000, 3000, 5000],
     promises: [Promise { tier: 1, times: 3, versus: 0 }, Promise { tier: 2, times: 3, versus: 1 }],
-    slots: [Slot { visibility: 1, reserved_for: [2] }] + List.filled(8, Slot { visibility: 1 }),
+    slots: [Slot { visibility: 1, reserved_for: [2] }] + List.filled(8, open),
     categories: List.filled_by(2, gold => {
       Category { name: "{gold} gold", ads: [67, 2, gold], own_weights: [none, none, none] }
     }),
