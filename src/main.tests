@@ -1,24 +1,20 @@
 // These tests run the real main on a simulated machine.
 import random
 import server/scenarios { CommandResult, run_command, start_command }
+import ./inputs {
+  offering, open_slots, pets_file, plain_slots, reserved_slots, site_with, three_tiers, two_tiers,
+  usual_promises, usual_tiers,
+}
 import ./model { Ad, Ratio }
 import ./samples { Shape }
 import ./site { Promise }
 
-// Two light ads and a heavy one, on two slots. It's small enough to work out by hand.
-const pets = concat([
-  `{"tiers": [{"name": "basic", "weight": 1}, {"name": "gold", "weight": 3}],`,
-  ` "promises": [{"tier": "gold", "times": 3, "versus": "basic"}],`,
-  ` "slots": [{"visibility": 1}, {"visibility": 0.5}],`,
-  ` "categories": [{"name": "Pets", "ads": {"basic": 2, "gold": 1}}]}`,
-]).utf8_lossy()
-
 fn with_tool(scene: fn()) {
-  scenarios.run(main, autostart: false, files: [("pets", pets)], scene)
+  scenarios.run(main, autostart: false, files: [("pets", pets_file)], scene)
 }
 
 fn check_changed(before: Str, after: Str) -> CommandResult {
-  run_command("check -", input: pets.replace(before, after))
+  run_command("check -", input: pets_file.replace(before, after))
 }
 
 test "check shows the chances and lists the broken promises" with scenarios {
@@ -50,7 +46,7 @@ test "--exact shows fractions, and kept promises exit with 0" with scenarios {
 
     """
   with_tool(() => {
-    expect run_command("check - --exact", input: pets.replace(`"times": 3`, `"times": 1.5`))
+    expect run_command("check - --exact", input: pets_file.replace(`"times": 3`, `"times": 1.5`))
       == CommandResult { stdout: expected }
   })
 }
@@ -204,14 +200,14 @@ test "search proposes weights, and shows the check with them" with scenarios {
   with_tool(() => {
     expect run_command(
       "search - --max 9 --exact",
-      input: pets.replace(`"times": 3`, `"times": 2.9`),
+      input: pets_file.replace(`"times": 3`, `"times": 2.9`),
     ) == CommandResult { stdout: expected }
   })
 }
 
 test "search says when today's weights will do" with scenarios {
   with_tool(() => {
-    result = run_command("search - --max 9", input: pets.replace(`"times": 3`, `"times": 2`))
+    result = run_command("search - --max 9", input: pets_file.replace(`"times": 3`, `"times": 2`))
     expect result.exit_code == 0 and result.stdout.starts_with("Today's weights need no change.\n")
   })
 }
@@ -223,7 +219,7 @@ test "if no weights will do, search names the categories that stand in the way" 
       Pets
 
     """
-  input = pets.replace(
+  input = pets_file.replace(
     `{"name": "Pets"`,
     `{"name": "Cars", "ads": {"basic": 90, "gold": 4}}, {"name": "Pets"`,
   )
@@ -235,15 +231,11 @@ test "if no weights will do, search names the categories that stand in the way" 
 
 test "search says when the categories only conflict with each other" with scenarios {
   // Each category has two of the tiers, and each tier has to beat the next, in a circle.
-  input = concat([
-    `{"tiers": [{"name": "a", "weight": 1}, {"name": "b", "weight": 1}, {"name": "c", "weight": 1}],`,
-    ` "promises": [{"tier": "a", "times": 2, "versus": "b"},`,
-    `              {"tier": "b", "times": 2, "versus": "c"},`,
-    `              {"tier": "c", "times": 2, "versus": "a"}],`,
-    ` "slots": [{}],`,
-    ` "categories": [{"name": "x", "ads": {"a": 1, "b": 1}},`,
-    `                {"name": "y", "ads": {"b": 1, "c": 1}},`,
-    `                {"name": "z", "ads": {"c": 1, "a": 1}}]}`,
+  circle = offering([("a", 1), ("b", 1), ("c", 1)], [("a", 2, "b"), ("b", 2, "c"), ("c", 2, "a")])
+  input = site_with(circle, plain_slots(1), [
+    `{"name": "x", "ads": {"a": 1, "b": 1}}`,
+    `{"name": "y", "ads": {"b": 1, "c": 1}}`,
+    `{"name": "z", "ads": {"c": 1, "a": 1}}`,
   ])
   expected = """
     No weights from 1 to 9 keep every promise.
@@ -273,7 +265,7 @@ test "so does plan, and at least one slot" with scenarios {
 }
 
 test "a name in a plan can't send codes to the terminal" with scenarios {
-  input = pets.replace(each("Pets", "gold"), `a\u001b[2J\nb`)
+  input = pets_file.replace(each("Pets", "gold"), `a\u001b[2J\nb`)
   (min_slots, line_count) = each((1, 10), (2, 14))
   with_tool(() => {
     result = run_command("plan - --max 8 --min-slots {min_slots}", input: input)
@@ -343,29 +335,6 @@ test "a reader that goes away ends the tool with 141" with scenarios {
     process.close_output()
     expect process.wait_for_exit(1m) == 141
   })
-}
-
-// The rest are the owner's own cases.
-
-const two_tiers = concat([
-  `"tiers": [{"name": "básico", "weight": 1}, {"name": "oro", "weight": 5}],`,
-  `"promises": [{"tier": "oro", "times": 5, "versus": "básico"}]`,
-])
-
-const three_tiers = concat([
-  `"tiers": [{"name": "básico", "weight": 1}, {"name": "plata", "weight": 3},`,
-  `          {"name": "oro", "weight": 5}],`,
-  `"promises": [{"tier": "plata", "times": 3, "versus": "básico"},`,
-  `             {"tier": "oro", "times": 5, "versus": "básico"}]`,
-])
-
-const open_slots = `[{"visibility": 1}, {"visibility": 0.8}, {"visibility": 0.5}]`
-
-const reserved_slots =
-  `[{"reserved_for": ["oro"]}, {"visibility": 0.8}, {"visibility": 0.6}, {"visibility": 0.35}]`
-
-fn site_with(tiers: [u8], slots: Str, categories: [Str]) -> List<u8> {
-  concat([`{`, tiers, `, "slots": `, slots, `, "categories": [`, categories.join(", "), `]}`])
 }
 
 test "check uses each category's own weights and length" with scenarios {
@@ -783,8 +752,6 @@ test "check and search don't know --first-ad" with scenarios {
   })
 }
 
-fn plain_slots(count: Size) -> Text { "[{List.filled(count, `{}`).join(", ")}]" }
-
 // On 12 slots, plata would get just 3x if it were always shown.
 const just_out_of_reach = `{"name": "Motos", "ads": {"básico": 33, "plata": 1}}`
 
@@ -809,13 +776,8 @@ test "plan doesn't stall on a promise that's just out of reach" with scenarios {
 }
 
 test "nor does search, with more tiers that have no ads" with scenarios {
-  four_tiers = concat([
-    `"tiers": [{"name": "básico", "weight": 1}, {"name": "plata", "weight": 3},`,
-    `          {"name": "oro", "weight": 5}, {"name": "platino", "weight": 10}],`,
-    `"promises": [{"tier": "plata", "times": 3, "versus": "básico"},`,
-    `             {"tier": "oro", "times": 5, "versus": "básico"},`,
-    `             {"tier": "platino", "times": 10, "versus": "básico"}]`,
-  ])
+  four_tiers =
+    offering(usual_tiers + [("platino", 10)], usual_promises + [("platino", 10, "básico")])
   input = site_with(four_tiers, plain_slots(12), [just_out_of_reach])
   expected = """
     No weights from 1 to 1000 keep every promise.
@@ -861,12 +823,10 @@ test "nor does plan, with other counts and strips" with scenarios {
   })
 }
 
-const ladder = concat([
-  `"tiers": [{"name": "básico", "weight": 100}, {"name": "plata", "weight": 300},`,
-  `          {"name": "oro", "weight": 500}],`,
-  `"promises": [{"tier": "plata", "times": 2, "versus": "básico"},`,
-  `             {"tier": "oro", "times": 2, "versus": "plata"}]`,
-])
+const ladder = offering(
+  [("básico", 100), ("plata", 300), ("oro", 500)],
+  [("plata", 2, "básico"), ("oro", 2, "plata")],
+)
 
 const seven_slots = `[{"reserved_for": ["oro"]}, {}, {}, {}, {}, {}, {}]`
 
@@ -945,12 +905,7 @@ test "the last line says so if a category has no plan, though its promises are k
   })
 }
 
-const oro_over_plata = concat([
-  `"tiers": [{"name": "básico", "weight": 1}, {"name": "plata", "weight": 3},`,
-  `          {"name": "oro", "weight": 5}],`,
-  `"promises": [{"tier": "plata", "times": 3, "versus": "básico"},`,
-  `             {"tier": "oro", "times": 2, "versus": "plata"}]`,
-])
+const oro_over_plata = offering(usual_tiers, [("plata", 3, "básico"), ("oro", 2, "plata")])
 
 test "a strip isn't cut so far that a paid tier is never seen" with scenarios {
   input =
@@ -1065,10 +1020,7 @@ test "a tiny chance isn't shown as zero, and a strip that's never seen breaks a 
 
 test "of two sets that are equally near, search proposes the lower weight for the earlier tier"
     with scenarios {
-  tiers = concat([
-    `"tiers": [{"name": "básico", "weight": 4}, {"name": "oro", "weight": 4}],`,
-    `"promises": [{"tier": "oro", "times": 1.2, "versus": "básico"}]`,
-  ])
+  tiers = offering([("básico", 4), ("oro", 4)], [("oro", 1.2, "básico")])
   input = site_with(tiers, plain_slots(1), [`{"name": "Botes", "ads": {"básico": 3, "oro": 2}}`])
   expected = """
     The nearest weights from 1 to 9 that keep every promise:
@@ -1092,7 +1044,8 @@ test "of two sets that are equally near, search proposes the lower weight for th
 }
 
 test "search still shows the check when today's weights need no change" with scenarios {
-  input = site_with(two_tiers.replace(`"weight": 5`, `"weight": 6`), `[{}, {"visibility": 0.8}]`, [
+  tiers = offering([("básico", 1), ("oro", 6)], [("oro", 5, "básico")])
+  input = site_with(tiers, `[{}, {"visibility": 0.8}]`, [
     `{"name": "Autos", "ads": {"básico": 120, "oro": 6}}`,
   ])
   expected = """
@@ -1114,11 +1067,7 @@ test "search still shows the check when today's weights need no change" with sce
 
 test "search says when a cap on a tier leaves the categories needing different weights"
     with scenarios {
-  tiers = concat([
-    `"tiers": [{"name": "básico", "weight": 1}, {"name": "oro", "weight": 5}],`,
-    `"promises": [{"tier": "oro", "times": 5, "versus": "básico"},`,
-    `             {"tier": "básico", "times": 0.16, "versus": "oro"}]`,
-  ])
+  tiers = offering([("básico", 1), ("oro", 5)], [("oro", 5, "básico"), ("básico", 0.16, "oro")])
   input = site_with(tiers, `[{}, {"visibility": 0.8}]`, [
     `{"name": "Autos", "ads": {"básico": 120, "oro": 6}}`,
     `{"name": "Botes", "ads": {"básico": 8, "oro": 1}}`,
@@ -1212,12 +1161,7 @@ test "--json prints the whole site, and names the categories with no plan on sta
 
 test "a tier counts as paid even if its only promise is a cap that doesn't apply there"
     with scenarios {
-  tiers = concat([
-    `"tiers": [{"name": "básico", "weight": 1}, {"name": "plata", "weight": 3},`,
-    `          {"name": "oro", "weight": 5}],`,
-    `"promises": [{"tier": "oro", "times": 5, "versus": "básico"},`,
-    `             {"tier": "básico", "times": 0.2, "versus": "plata"}]`,
-  ])
+  tiers = offering(usual_tiers, [("oro", 5, "básico"), ("básico", 0.2, "plata")])
   input = site_with(tiers, `[{"reserved_for": ["oro"]}, {"visibility": 0.8}]`, [
     `{"name": "Motos", "ads": {"básico": 2, "oro": 1}}`,
   ])
