@@ -44,13 +44,13 @@ test "estimates are only a few steps above the exact margin" (
   expect_close(model.slots_of(strip), ads, weights)
 }
 
-test "so are those of a long strip, even where chances are tiny" {
+test "estimates for a long strip are close to the exact margin, even where chances are tiny" {
   slots = List.filled(24, Slot { visibility: 0.7 })
   expect_close(slots, [5000, 30, 9], [1, 3, 5])
   expect_close(slots, [30, Int.max_value()], [1, Int.max_value()])
 }
 
-test "with many tiers or slots, estimates are as close, and the tightest promises aren't ruled out" {
+test "with many tiers or slots, estimates are close, and the tightest promises aren't ruled out" {
   shape = each(
     Shape { tiers: 2, slots: 40, most_ads: 60, most_weight: 9 },
     Shape { tiers: 3, slots: 14, most_ads: 12, most_weight: 30 },

@@ -256,7 +256,7 @@ test "search needs a range of positive weights" with scenarios {
   })
 }
 
-test "so does plan, and at least one slot" with scenarios {
+test "plan needs a range of positive weights, and at least one slot" with scenarios {
   options = each("--min 1", "--min 0 --max 5", "--min 6 --max 5", "--max 5 --min-slots 0")
   with_tool(() => {
     result = run_command("plan pets {options}")
@@ -775,7 +775,8 @@ test "plan doesn't stall on a promise that's just out of reach" with scenarios {
   })
 }
 
-test "nor does search, with more tiers that have no ads" with scenarios {
+test "search doesn't stall on a promise that's just out of reach, beside tiers with no ads"
+    with scenarios {
   four_tiers =
     offering(usual_tiers + [("platino", 10)], usual_promises + [("platino", 10, "básico")])
   input = site_with(four_tiers, plain_slots(12), [just_out_of_reach])
@@ -791,7 +792,8 @@ test "nor does search, with more tiers that have no ads" with scenarios {
   })
 }
 
-test "nor does plan, with other counts and strips" with scenarios {
+test "plan doesn't stall on several categories whose promises are just out of reach"
+    with scenarios {
   input = site_with(three_tiers, plain_slots(8), [
     `{"name": "Motos", "ads": {"básico": 21, "plata": 1}}`,
     `{"name": "Botes", "ads": {"básico": 30, "plata": 1, "oro": 1}}`,
@@ -855,7 +857,7 @@ test "plan doesn't stall on promises that leave no slack" with scenarios {
   })
 }
 
-test "search doesn't stall on them either" with scenarios {
+test "search doesn't stall on promises that leave no slack" with scenarios {
   input = site_with(ladder, seven_slots, [pinned])
   expected = """
     No weights from 1 to 5000 keep every promise.
@@ -869,7 +871,8 @@ test "search doesn't stall on them either" with scenarios {
   })
 }
 
-test "nor does --first-ad, where it's the first ad that would leave none" with scenarios {
+test "--first-ad doesn't stall where the first ad would leave the promises no slack"
+    with scenarios {
   input = site_with(ladder, seven_slots, [pinned.replace(`, "oro": 1`, "")])
   with_tool(() => {
     result = run_command("plan - --max 5000 --first-ad", input: input)
@@ -933,7 +936,7 @@ test "a strip isn't cut so far that a paid tier is never seen" with scenarios {
   })
 }
 
-test "nor so far that a paid tier's first ad would never be seen" with scenarios {
+test "a strip isn't cut so far that a paid tier's first ad would never be seen" with scenarios {
   input = site_with(oro_over_plata, reserved_slots, [`{"name": "Arte", "ads": {"oro": 1}}`])
   expected = """
     Categories to change: 0 of 1
@@ -1043,7 +1046,7 @@ test "of two sets that are equally near, search proposes the lower weight for th
   })
 }
 
-test "search still shows the check when today's weights need no change" with scenarios {
+test "search shows the check when today's weights need no change" with scenarios {
   tiers = offering([("básico", 1), ("oro", 6)], [("oro", 5, "básico")])
   input = site_with(tiers, `[{}, {"visibility": 0.8}]`, [
     `{"name": "Autos", "ads": {"básico": 120, "oro": 6}}`,
@@ -1159,8 +1162,7 @@ test "--json prints the whole site, and names the categories with no plan on sta
   })
 }
 
-test "a tier counts as paid even if its only promise is a cap that doesn't apply there"
-    with scenarios {
+test "a tier counts as paid even if its only promise is a cap that doesn't apply" with scenarios {
   tiers = offering(usual_tiers, [("oro", 5, "básico"), ("básico", 0.2, "plata")])
   input = site_with(tiers, `[{"reserved_for": ["oro"]}, {"visibility": 0.8}]`, [
     `{"name": "Motos", "ads": {"básico": 2, "oro": 1}}`,
@@ -1188,7 +1190,7 @@ test "a tier counts as paid even if its only promise is a cap that doesn't apply
   })
 }
 
-test "a tier's name has to match in its capitals too" with scenarios {
+test "a tier's name with the wrong capitals is refused" with scenarios {
   input =
     site_with(two_tiers, plain_slots(1), [`{"name": "Autos", "ads": {"básico": 9, "Oro": 1}}`])
   with_tool(() => {

@@ -95,7 +95,9 @@ test "there's no plan if the empty tiers need different settings" {
   expect for_site(site, looking_ahead) == Plan { site, unplanned: ["Pets"] }
 }
 
-test "a category with ads in every tier is planned alike either way" (small: SmallSite) {
+test "a category with ads in every tier is planned alike with and without --first-ad" (
+  small: SmallSite,
+) {
   set_time_limit(120s)
   var site = small.site()
   for edit category in site.categories { category.ads = category.ads.map(count => count + 1) }
@@ -105,7 +107,7 @@ test "a category with ads in every tier is planned alike either way" (small: Sma
 
 type FewSlots = Int where 1 <= it <= 5
 
-test "plans just what the model does by trying every length and set" (
+test "a plan is just what the model finds by trying every length and set" (
   small: SmallSite,
   seed: u64,
   low: Low,
@@ -137,7 +139,7 @@ test "where the range is too wide for the model, settings that were planted aren
   expect model.are_kept(site.promises, model.ads_in(site, planned, site.weights))
 }
 
-test "where slots are reserved and every ad can be shown, it hides just whom the model does" {
+test "where slots are reserved and every ad can be shown, a plan hides just whom the model does" {
   set_time_limit(120s)
   var rng = random.new(u64(each(0..20)))
   var site =

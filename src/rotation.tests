@@ -65,7 +65,7 @@ test "every single ad has the chances that the model gives it" (
   expect_same(chances(slots, ads, weights), model.every_ad(slots, ads, weights))
 }
 
-test "so it does with seven tiers, and any of them reserved" (seed: u64) {
+test "with seven tiers, and any of them reserved, every ad has the model's chances" (seed: u64) {
   var rng = random.new(seed)
   site = samples.site(edit rng, Shape { tiers: 7, slots: 3, most_ads: 1, most_weight: 20 })
   ads = site.categories[0].ads

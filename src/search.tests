@@ -3,7 +3,7 @@ import ./model { Low, SmallSite, Width, sets_in_order, total_change }
 import ./samples { Shape, open, pets }
 import ./site { Category, Promise, Slot, Visibility }
 
-test "finds the nearest weights, and both ends of the range count" {
+test "the nearest weights are found, and both ends of the range count" {
   site = pets([open, open], [100, 5])
   expect find_weights(site, Range { low: 1, high: 4 }) == [1, 4]
   expect find_weights(site, Range { low: 1, high: 3 }) is none
@@ -58,7 +58,7 @@ fn hopeless_by_model(site: Site, range: Range) -> List<Text> {
     .map(category => copy category.name)
 }
 
-test "finds just what the model does by trying every set" (
+test "the search finds just what the model does by trying every set" (
   small: SmallSite,
   low: Low,
   width: Width,
@@ -68,7 +68,7 @@ test "finds just what the model does by trying every set" (
   expect find_weights(small.site(), range) == nearest_by_model(small.site(), range)
 }
 
-test "names just the categories that the model can't satisfy alone" (
+test "the hopeless categories are just those that the model can't satisfy alone" (
   small: SmallSite,
   low: Low,
   width: Width,
@@ -79,7 +79,7 @@ test "names just the categories that the model can't satisfy alone" (
   expect hopeless_categories(site, range) == hopeless_by_model(site, range)
 }
 
-test "both hold where categories have their own settings" (
+test "weights and hopeless categories match the model's where categories have their own settings" (
   small: SmallSite,
   seed: u64,
   low: Low,
@@ -93,7 +93,7 @@ test "both hold where categories have their own settings" (
   expect hopeless_categories(site, range) == hopeless_by_model(site, range)
 }
 
-test "so it is with larger sites and wider ranges" {
+test "weights and hopeless categories match the model's on larger sites and wider ranges" {
   set_time_limit(120s)
   (shape, range) = each(
     (
@@ -183,7 +183,7 @@ test "promises that contradict each other are refused promptly, however wide the
   expect hopeless_categories(site, range) == hopeless.map(category => category.name)
 }
 
-test "so is a category that's too small, whatever tiers it has no ads of" {
+test "a category that's too small is refused promptly, whatever tiers it has no ads of" {
   set_time_limit(60s)
   var rng = random.new(u64(each(0..3)))
   shape = Shape { tiers: each(2, 4, 7), slots: 0, most_ads: 1, most_weight: 500 }
@@ -222,7 +222,7 @@ test "a promise that's only just out of reach is refused promptly, however wide 
   expect find_weights(site, Range { low: 1, high: each(2000, 1_000_000, Int.max_value()) }) is none
 }
 
-test "one that's only just within reach gets the least weight that keeps it" {
+test "a promise that's only just within reach gets the least weight that keeps it" {
   set_time_limit(60s)
   var rng = random.new(u64(each(0..8)))
   var site = samples.just_out_of_reach(edit rng, 2)
@@ -250,7 +250,7 @@ test "a ladder of promises with no slack is settled promptly, however wide the r
   expect find_weights(site, Range { low: 1, high }) is none
 }
 
-test "where whole numbers do make that ratio, the nearest of them are found" {
+test "where whole numbers make the one ratio that a ladder allows, the nearest of them are found" {
   site = Site {
     tiers: ["basic", "silver", "gold"],
     weights: [1000, 3001, 5000],
@@ -263,7 +263,7 @@ test "where whole numbers do make that ratio, the nearest of them are found" {
     == [1500, 3000, 5000]
 }
 
-test "a ladder whose slack another category takes away is refused promptly too" {
+test "a ladder whose slack another category takes away is refused promptly" {
   set_time_limit(60s)
   var site = Site {
     tiers: ["basic", "silver", "gold"],
