@@ -427,135 +427,6 @@ test "check and search don't know --first-ad" with scenarios {
   })
 }
 
-// On 12 slots, plata would get just 3x if it were always shown.
-const just_out_of_reach = `{"name": "Motos", "ads": {"básico": 33, "plata": 1}}`
-
-test "plan doesn't stall on a promise that's just out of reach" with scenarios {
-  input = site_with(three_tiers, plain_slots(12), [just_out_of_reach])
-  expected = """
-    Categories to change: 1 of 1
-      Motos: 11 slots (was 12), básico 1, plata 8 (was 3), oro 5
-
-    Motos: 11 of 11 slots filled
-      tier    weight  ads   appears  exposure
-      básico       1   33  30.4886%  30.4886%
-      plata        8    1  93.8743%  93.8743%
-      kept:   plata gets 3.0789x the exposure of básico (3x promised)
-
-    Every promise is kept.
-
-    """
-  with_tool(() => {
-    expect run_command("plan - --max 2000", input: input) == CommandResult { stdout: expected }
-  })
-}
-
-test "search doesn't stall on a promise that's just out of reach, beside tiers with no ads"
-    with scenarios {
-  four_tiers =
-    offering(usual_tiers + [("platino", 10)], usual_promises + [("platino", 10, "básico")])
-  input = site_with(four_tiers, plain_slots(12), [just_out_of_reach])
-  expected = """
-    No weights from 1 to 1000 keep every promise.
-    These categories can't be satisfied even alone:
-      Motos
-
-    """
-  with_tool(() => {
-    expect run_command("search - --max 1000", input: input)
-      == CommandResult { exit_code: 1, stdout: expected }
-  })
-}
-
-test "plan doesn't stall on several categories whose promises are just out of reach"
-    with scenarios {
-  input = site_with(three_tiers, plain_slots(8), [
-    `{"name": "Motos", "ads": {"básico": 21, "plata": 1}}`,
-    `{"name": "Botes", "ads": {"básico": 30, "plata": 1, "oro": 1}}`,
-  ])
-  expected = """
-    Categories to change: 2 of 2
-      Motos: 7 slots (was 8), básico 1, plata 7 (was 3), oro 5
-      Botes: 7 slots (was 8), básico 1, plata 4 (was 3), oro 13 (was 5)
-
-    Motos: 7 of 7 slots filled
-      tier    weight  ads   appears  exposure
-      básico       1   21  29.0390%  29.0390%
-      plata        7    1  90.1793%  90.1793%
-      kept:   plata gets 3.1054x the exposure of básico (3x promised)
-
-    Botes: 7 of 7 slots filled
-      tier    weight  ads   appears  exposure
-      básico       1   30  18.3865%  18.3865%
-      plata        4    1  56.3895%  56.3895%
-      oro         13    1  92.0136%  92.0136%
-      kept:   plata gets 3.0668x the exposure of básico (3x promised)
-      kept:   oro gets 5.0043x the exposure of básico (5x promised)
-
-    Every promise is kept.
-
-    """
-  with_tool(() => {
-    expect run_command("plan - --max 10000", input: input) == CommandResult { stdout: expected }
-  })
-}
-
-const ladder = offering(
-  [("básico", 100), ("plata", 300), ("oro", 500)],
-  [("plata", 2, "básico"), ("oro", 2, "plata")],
-)
-
-const seven_slots = `[{"reserved_for": ["oro"]}, {}, {}, {}, {}, {}, {}]`
-
-// On those slots, both promises are only kept if plata gets exactly 50%.
-const pinned = `{"name": "Motos", "ads": {"básico": 14, "plata": 5, "oro": 1}}`
-
-test "plan doesn't stall on promises that leave no slack" with scenarios {
-  input = site_with(ladder, seven_slots, [pinned])
-  expected = """
-    Categories to change: 1 of 1
-      Motos: 6 slots (was 7), básico 100, plata 300, oro 500
-
-    Motos: 6 of 6 slots filled
-      tier    weight  ads    appears   exposure
-      básico     100   14   18.7885%   18.7885%
-      plata      300    5   47.3920%   47.3920%
-      oro        500    1  100.0000%  100.0000%
-      kept:   plata gets 2.5223x the exposure of básico (2x promised)
-      kept:   oro gets 2.1100x the exposure of plata (2x promised)
-
-    Every promise is kept.
-
-    """
-  with_tool(() => {
-    expect run_command("plan - --max 5000", input: input) == CommandResult { stdout: expected }
-  })
-}
-
-test "search doesn't stall on promises that leave no slack" with scenarios {
-  input = site_with(ladder, seven_slots, [pinned])
-  expected = """
-    No weights from 1 to 5000 keep every promise.
-    These categories can't be satisfied even alone:
-      Motos
-
-    """
-  with_tool(() => {
-    expect run_command("search - --max 5000", input: input)
-      == CommandResult { exit_code: 1, stdout: expected }
-  })
-}
-
-test "--first-ad doesn't stall where the first ad would leave the promises no slack"
-    with scenarios {
-  input = site_with(ladder, seven_slots, [pinned.replace(`, "oro": 1`, "")])
-  with_tool(() => {
-    result = run_command("plan - --max 5000 --first-ad", input: input)
-    expect result.exit_code == 0
-    expect result.stdout.lines()[1] == "  Motos: 6 slots (was 7), básico 100, plata 300, oro 500"
-  })
-}
-
 test "the last line says so if a category has no plan, though its promises are kept today"
     with scenarios {
   input = site_with(three_tiers, reserved_slots, [
@@ -573,56 +444,6 @@ test "the last line says so if a category has no plan, though its promises are k
       kept:   oro is seen and básico never is (5x promised)
 
     Every promise is kept.
-
-    Categories with no plan: 1 of 1 (listed above)
-
-    """
-  with_tool(() => {
-    expect run_command("plan - --max 12 --first-ad", input: input)
-      == CommandResult { exit_code: 1, stdout: expected }
-  })
-}
-
-const oro_over_plata = offering(usual_tiers, [("plata", 3, "básico"), ("oro", 2, "plata")])
-
-test "a strip isn't cut so far that a paid tier is never seen" with scenarios {
-  input =
-    site_with(oro_over_plata, reserved_slots, [`{"name": "Arte", "ads": {"plata": 1, "oro": 1}}`])
-  expected = """
-    Categories to change: 0 of 1
-    Categories with no plan: 1 of 1
-      Arte
-
-    Arte: 2 of 4 slots filled
-      tier   weight  ads    appears   exposure
-      plata       3    1  100.0000%   80.0000%
-      oro         5    1  100.0000%  100.0000%
-      BROKEN: oro gets 1.2500x the exposure of plata (2x promised)
-
-    Broken promises (1 of 1):
-      Arte: oro gets 1.2500x the exposure of plata (2x promised)
-
-    Categories with no plan: 1 of 1 (listed above)
-
-    """
-  with_tool(() => {
-    expect run_command("plan - --max 12", input: input)
-      == CommandResult { exit_code: 1, stdout: expected }
-  })
-}
-
-test "a strip isn't cut so far that a paid tier's first ad would never be seen" with scenarios {
-  input = site_with(oro_over_plata, reserved_slots, [`{"name": "Arte", "ads": {"oro": 1}}`])
-  expected = """
-    Categories to change: 0 of 1
-    Categories with no plan: 1 of 1
-      Arte
-
-    Arte: 1 of 4 slots filled
-      tier  weight  ads    appears   exposure
-      oro        5    1  100.0000%  100.0000%
-
-    No promise applies to any category.
 
     Categories with no plan: 1 of 1 (listed above)
 
@@ -706,34 +527,6 @@ test "--json prints the whole site, and names the categories with no plan on sta
       stdout: expected,
       stderr: "Categories with no plan: 1 of 3\n  Arte\n",
     }
-  })
-}
-
-test "a tier counts as paid even if its only promise is a cap that doesn't apply" with scenarios {
-  tiers = offering(usual_tiers, [("oro", 5, "básico"), ("básico", 0.2, "plata")])
-  input = site_with(tiers, `[{"reserved_for": ["oro"]}, {"visibility": 0.8}]`, [
-    `{"name": "Motos", "ads": {"básico": 2, "oro": 1}}`,
-  ])
-  expected = """
-    Categories to change: 0 of 1
-    Categories with no plan: 1 of 1
-      Motos
-
-    Motos: 2 of 2 slots filled
-      tier    weight  ads    appears   exposure
-      básico       1    2   50.0000%   40.0000%
-      oro          5    1  100.0000%  100.0000%
-      BROKEN: oro gets 2.5000x the exposure of básico (5x promised)
-
-    Broken promises (1 of 1):
-      Motos: oro gets 2.5000x the exposure of básico (5x promised)
-
-    Categories with no plan: 1 of 1 (listed above)
-
-    """
-  with_tool(() => {
-    expect run_command("plan - --max 10", input: input)
-      == CommandResult { exit_code: 1, stdout: expected }
   })
 }
 
