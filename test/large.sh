@@ -1,6 +1,6 @@
 #!/bin/sh
 # Runs the built program, $PROGRAM, on a large site: four tiers, twelve slots and many categories.
-set -eu
+. "$(dirname "$0")/expect.sh"
 
 # Prints a site with $1 busy categories. $2 may add others.
 site() {
@@ -23,23 +23,17 @@ END
   echo "$2]}"
 }
 
-expect_line() { grep -qxF -- "$1" out || { echo "expected '$1', but got: $(tail out)"; exit 1; }; }
-
 site 1000 '' > busy.json
-code=0
-"$PROGRAM" check busy.json > out || code=$?
-[ "$code" = 1 ]
-[ "$(grep -c ': 12 of 12 slots filled' out)" = 1000 ]
+expect_exit 1 "$PROGRAM" check busy.json
+expect_lines 1000 '.*: 12 of 12 slots filled'
 
-"$PROGRAM" search busy.json --max 30 > out
-expect_line 'Every promise is kept.'
-[ "$(grep -c '^  kept: ' out)" = 3000 ]
+expect_exit 0 "$PROGRAM" search busy.json --max 30
+expect_lines 1 'Every promise is kept\.'
+expect_lines 3000 '  kept: .*'
 
 # None of the 160,000 sets can satisfy a category with hardly more ads than slots.
 site 100 ', {"name": "tiny", "ads": {"basic": 4, "silver": 3, "gold": 3, "top": 3}}' > tiny.json
-code=0
-"$PROGRAM" search tiny.json --max 20 > out || code=$?
-[ "$code" = 1 ]
-expect_line 'No weights from 1 to 20 keep every promise.'
-expect_line '  tiny'
-[ "$(wc -l < out)" = 3 ]
+expect_exit 1 "$PROGRAM" search tiny.json --max 20
+expect_equal "$(cat out)" "No weights from 1 to 20 keep every promise.
+These categories can't be satisfied even alone:
+  tiny"

@@ -1,7 +1,7 @@
 #!/bin/sh
 # Runs the built program, $PROGRAM, on a site like a real one: a few busy categories, and a long
 # tail of small ones that no weights can satisfy.
-set -eu
+. "$(dirname "$0")/expect.sh"
 
 {
   cat <<'END'
@@ -23,10 +23,8 @@ END
   echo "]}"
 } > site.json
 
-code=0
-timeout 30 "$PROGRAM" search site.json --max 30 > out || code=$?
-[ "$code" = 1 ] || { echo "expected exit code 1 within 30 seconds, but got $code"; exit 1; }
+expect_exit 1 timeout 30 "$PROGRAM" search site.json --max 30
 
-# Trying each of the 810,000 sets for each category gives this same list.
-[ "$(wc -l < out)" = 188 ] && [ "$(cksum < out)" = "2325950768 1394" ] ||
-  { echo "expected 186 categories, from c180 to c400, but got: $(cat out)"; exit 1; }
+# Trying each of the 810,000 sets for each category gives this same list, from c180 to c400.
+expect_lines 186 '  c[0-9]*'
+expect_equal "$(cksum < out)" "2325950768 1394"

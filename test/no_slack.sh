@@ -1,7 +1,7 @@
 #!/bin/sh
 # Plans 300 categories on equally visible slots, with the built program, $PROGRAM. Many of them have
 # a length on which a promise is just out of reach, or on which the promises leave no slack.
-set -eu
+. "$(dirname "$0")/expect.sh"
 
 # Prints a site with the promises $1 and the first slot $2.
 site() {
@@ -20,19 +20,12 @@ END_OF_HEAD
   echo "]}"
 }
 
-# Checks that the command $2 ends in time with the exit code $1, at each of two ranges.
-expect_promptly() {
-  for max in 5000 1000000; do
-    code=0
-    timeout 60 "$PROGRAM" $2 site.json --max "$max" > out || code=$?
-    [ "$code" = "$1" ] || { echo "$2 --max $max: expected exit code $1, but got $code"; exit 1; }
-  done
-}
-
 try_each_command() {
-  expect_promptly 0 plan
-  expect_promptly 0 'plan --first-ad'
-  expect_promptly 1 search
+  for max in 5000 1000000; do
+    expect_exit 0 timeout 60 "$PROGRAM" plan site.json --max "$max"
+    expect_exit 0 timeout 60 "$PROGRAM" plan site.json --max "$max" --first-ad
+    expect_exit 1 timeout 60 "$PROGRAM" search site.json --max "$max"
+  done
 }
 
 site '{"tier": "silver", "times": 3, "versus": "basic"},

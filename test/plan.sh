@@ -1,6 +1,6 @@
 #!/bin/sh
 # Plans 300 categories with 3 tiers and 8 slots, with the built program, $PROGRAM.
-set -eu
+. "$(dirname "$0")/expect.sh"
 
 # Prints a site with the promises $1. Its categories run from busy to smaller than the strip.
 site() {
@@ -22,27 +22,30 @@ END_OF_HEAD
 
 # Checks that every category gets a plan in time.
 plan() {
-  timeout "$1" "$PROGRAM" plan site.json --max 50 > out ||
-    { echo "expected exit code 0 within $1 seconds, but got $?"; exit 1; }
-  [ "$(grep -c '^  kept: ' out)" = 600 ]
+  expect_exit 0 timeout "$1" "$PROGRAM" plan site.json --max 50
+  expect_lines 600 '  kept: .*'
 }
 
 site '{"tier": "silver", "times": 3, "versus": "basic"},
       {"tier": "gold", "times": 5, "versus": "basic"}' > site.json
 plan 10
-grep -q 'slots (was 8)' out
+expect_text out 'slots (was 8)'
+sed '1,/^$/d' out > shown
 
-"$PROGRAM" plan site.json --max 50 --json > planned.json
-"$PROGRAM" check planned.json > checked
-sed '1,/^$/d' out | cmp - checked
-"$PROGRAM" search planned.json --max 50 > out
-[ "$(head -n 1 out)" = "Today's weights need no change." ]
+expect_exit 0 "$PROGRAM" plan site.json --max 50 --json
+mv out planned.json
+expect_exit 0 "$PROGRAM" check planned.json
+cmp shown out
+expect_exit 0 "$PROGRAM" search planned.json --max 50
+expect_equal "$(head -n 1 out)" "Today's weights need no change."
 
 # Empty the tiers that have just one ad, and plan for a first one.
 sed -E 's/"(silver|gold)": 1([,}])/"\1": 0\2/' site.json > thin.json
-timeout 10 "$PROGRAM" plan thin.json --max 50 --first-ad --json > ready.json
-"$PROGRAM" plan thin.json --max 50 --json > unready.json
-"$PROGRAM" check ready.json > checked
+expect_exit 0 timeout 10 "$PROGRAM" plan thin.json --max 50 --first-ad --json
+mv out ready.json
+expect_exit 0 "$PROGRAM" plan thin.json --max 50 --json
+mv out unready.json
+expect_exit 0 "$PROGRAM" check ready.json
 
 # Checks the planned site $1 after one sale of the tier $2 in each category that has no such ad.
 check_after_first_sale() {

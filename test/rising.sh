@@ -1,7 +1,7 @@
 #!/bin/sh
 # Runs the built program, $PROGRAM, on a site where each category needs a little more change than
 # the one before it, since more gold ads share its reserved slot.
-set -eu
+. "$(dirname "$0")/expect.sh"
 
 {
   cat <<'END'
@@ -21,11 +21,9 @@ END
 
 # The search takes about 7 times as long as a check, so a slow machine gets more time.
 start=$(date +%s%N)
-"$PROGRAM" check site.json > out || [ "$?" = 1 ]
+expect_exit 1 "$PROGRAM" check site.json
 limit=$((($(date +%s%N) - start) * 25 / 1000000000))
 [ "$limit" -ge 30 ] || limit=30
 
-code=0
-timeout "$limit" "$PROGRAM" search site.json --max 10000 > out || code=$?
-[ "$code" = 0 ] || { echo "expected exit code 0 within $limit seconds, but got $code"; exit 1; }
-grep -qx '  basic  *1000  *665' out || { echo "expected basic at 665, but got: $(head out)"; exit 1; }
+expect_exit 0 timeout "$limit" "$PROGRAM" search site.json --max 10000
+expect_lines 1 '  basic  *1000  *665'
