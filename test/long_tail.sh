@@ -2,26 +2,12 @@
 # Runs the built program, $PROGRAM, on a site like a real one: a few busy categories, and a long
 # tail of small ones that no weights can satisfy.
 . "$(dirname "$0")/expect.sh"
+. "$(dirname "$0")/sites.sh"
 
-{
-  cat <<'END'
-{"tiers": [{"name": "basic", "weight": 1}, {"name": "silver", "weight": 3},
-           {"name": "gold", "weight": 5}, {"name": "top", "weight": 10}],
- "promises": [{"tier": "silver", "times": 3, "versus": "basic"},
-              {"tier": "gold", "times": 5, "versus": "basic"},
-              {"tier": "top", "times": 10, "versus": "basic"}],
- "slots": [{"reserved_for": ["top"]}, {}, {"visibility": 0.9}, {"visibility": 0.8},
-           {"visibility": 0.75}, {"visibility": 0.7}, {"visibility": 0.6}, {"visibility": 0.55},
-           {"visibility": 0.5}, {"visibility": 0.4}, {"visibility": 0.35}, {"visibility": 0.3}],
- "categories": [
-END
-  for n in $(seq 400); do
-    [ "$n" = 1 ] || echo ,
-    echo "{\"name\": \"c$n\", \"ads\": {\"basic\": $((4000 / n)), \"silver\": $((800 / n + n % 3)),"
-    echo " \"gold\": $((400 / n + n % 2)), \"top\": $((200 / n + n % 5))}}"
-  done
-  echo "]}"
-} > site.json
+for n in $(seq 400); do
+  category "c$n" basic $((4000 / n)) silver $((800 / n + n % 3)) gold $((400 / n + n % 2)) \
+    top $((200 / n + n % 5))
+done | four_tier_site '"top"' > site.json
 
 expect_exit 1 timeout 30 "$PROGRAM" search site.json --max 30
 

@@ -2,25 +2,14 @@
 # Plans 300 categories on equally visible slots, with the built program, $PROGRAM. Many of them have
 # a length on which a promise is just out of reach, or on which the promises leave no slack.
 . "$(dirname "$0")/expect.sh"
+. "$(dirname "$0")/sites.sh"
 
-# Prints a site with the promises $1 and the first slot $2.
-site() {
-  cat <<END_OF_HEAD
-{"tiers": [{"name": "basic", "weight": 100}, {"name": "silver", "weight": 300},
-           {"name": "gold", "weight": 500}],
- "promises": [$1],
- "slots": [$2, {}, {}, {}, {}, {}, {}, {}, {}, {}, {}, {}],
- "categories": [
-END_OF_HEAD
-  for n in $(seq 300); do
-    [ "$n" = 1 ] || echo ,
-    echo "{\"name\": \"c$n\", \"ads\": {\"basic\": $((8 + n / 6)), \"silver\": $((1 + n % 5)),"
-    echo " \"gold\": $((n % 3))}}"
-  done
-  echo "]}"
-}
-
+# Tries each command on a site with the promises $1 and the first slot $2.
 try_each_command() {
+  for n in $(seq 300); do
+    category "c$n" basic $((8 + n / 6)) silver $((1 + n % 5)) gold $((n % 3))
+  done | site "$(tiers basic 100 silver 300 gold 500)" "$1" "$2, $eleven_plain_slots" > site.json
+
   for max in 5000 1000000; do
     expect_exit 0 timeout 60 "$PROGRAM" plan site.json --max "$max"
     expect_exit 0 timeout 60 "$PROGRAM" plan site.json --max "$max" --first-ad
@@ -28,10 +17,5 @@ try_each_command() {
   done
 }
 
-site '{"tier": "silver", "times": 3, "versus": "basic"},
-      {"tier": "gold", "times": 5, "versus": "basic"}' '{}' > site.json
-try_each_command
-
-site '{"tier": "silver", "times": 2, "versus": "basic"},
-      {"tier": "gold", "times": 2, "versus": "silver"}' '{"reserved_for": ["gold"]}' > site.json
-try_each_command
+try_each_command "$usual_promises" '{}'
+try_each_command "$(promises silver 2 basic gold 2 silver)" '{"reserved_for": ["gold"]}'

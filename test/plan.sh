@@ -1,24 +1,7 @@
 #!/bin/sh
 # Plans 300 categories with 3 tiers and 8 slots, with the built program, $PROGRAM.
 . "$(dirname "$0")/expect.sh"
-
-# Prints a site with the promises $1. Its categories run from busy to smaller than the strip.
-site() {
-  cat <<END_OF_HEAD
-{"tiers": [{"name": "basic", "weight": 1}, {"name": "silver", "weight": 3},
-           {"name": "gold", "weight": 5}],
- "promises": [$1],
- "slots": [{}, {"visibility": 0.9}, {"visibility": 0.8}, {"visibility": 0.7}, {"visibility": 0.6},
-           {"visibility": 0.5}, {"visibility": 0.4}, {"visibility": 0.3}],
- "categories": [
-END_OF_HEAD
-  for n in $(seq 300); do
-    [ "$n" = 1 ] || echo ,
-    echo "{\"name\": \"c$n\", \"ads\": {\"basic\": $((301 - n)), \"silver\": $((1 + 200 / n)),"
-    echo " \"gold\": $((1 + n % 4))}}"
-  done
-  echo "]}"
-}
+. "$(dirname "$0")/sites.sh"
 
 # Checks that every category gets a plan in time.
 plan() {
@@ -26,8 +9,7 @@ plan() {
   expect_lines 600 '  kept: .*'
 }
 
-site '{"tier": "silver", "times": 3, "versus": "basic"},
-      {"tier": "gold", "times": 5, "versus": "basic"}' > site.json
+dwindling_categories | three_tier_site "$usual_promises" > site.json
 plan 10
 expect_text out 'slots (was 8)'
 sed '1,/^$/d' out > shown
@@ -40,7 +22,7 @@ expect_exit 0 "$PROGRAM" search planned.json --max 50
 expect_equal "$(head -n 1 out)" "Today's weights need no change."
 
 # Empty the tiers that have just one ad, and plan for a first one.
-sed -E 's/"(silver|gold)": 1([,}])/"\1": 0\2/' site.json > thin.json
+sed -E 's/"(silver|gold)": 1([,}])/"\1": 0\2/g' site.json > thin.json
 expect_exit 0 timeout 10 "$PROGRAM" plan thin.json --max 50 --first-ad --json
 mv out ready.json
 expect_exit 0 "$PROGRAM" plan thin.json --max 50 --json
@@ -59,6 +41,5 @@ for tier in silver gold; do
 done
 
 # These promises ask for exactly 2x, so longer strips can only be ruled out a few sets at a time.
-site '{"tier": "gold", "times": 2, "versus": "basic"},
-      {"tier": "basic", "times": 0.5, "versus": "gold"}' > site.json
+dwindling_categories | three_tier_site "$(promises gold 2 basic basic 0.5 gold)" > site.json
 plan 120

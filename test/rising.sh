@@ -2,22 +2,12 @@
 # Runs the built program, $PROGRAM, on a site where each category needs a little more change than
 # the one before it, since more gold ads share its reserved slot.
 . "$(dirname "$0")/expect.sh"
+. "$(dirname "$0")/sites.sh"
 
-{
-  cat <<'END'
-{"tiers": [{"name": "basic", "weight": 1000}, {"name": "bronze", "weight": 2000},
-           {"name": "silver", "weight": 3000}, {"name": "gold", "weight": 3000}],
- "promises": [{"tier": "gold", "times": 5, "versus": "basic"}],
- "slots": [{"reserved_for": ["gold"]}, {}, {}, {}, {}, {}, {}, {}, {}, {}, {}, {}],
- "categories": [
-END
-  for n in $(seq 1000); do
-    [ "$n" = 1 ] || echo ,
-    echo "{\"name\": \"c$n\", \"ads\": {\"basic\": 1000, \"bronze\": 20, \"silver\": 30,"
-    echo " \"gold\": $((49 + n))}}"
-  done
-  echo "]}"
-} > site.json
+for n in $(seq 1000); do
+  category "c$n" basic 1000 bronze 20 silver 30 gold $((49 + n))
+done | site "$(tiers basic 1000 bronze 2000 silver 3000 gold 3000)" "$(promises gold 5 basic)" \
+  "{\"reserved_for\": [\"gold\"]}, $eleven_plain_slots" > site.json
 
 # The search takes about 7 times as long as a check, so a slow machine gets more time.
 start=$(date +%s%N)
