@@ -45,10 +45,9 @@ and the whole strip.
 ## Other rules that a user would notice
 
 - The ads of a tier that has a reserved slot compete for the open slots too.
-- A promise is broken if neither of its tiers is ever seen.
 - Today's weights are only proposed if they're inside the range. So a category that keeps its
   promises with weights outside it is changed by `plan`, or has no plan.
-- With `--first-ad`, a category that can't be made ready for a first ad stays as it is, even if `plan`
+- With `--first-ad`, a category that can't be made ready for a first ad isn't mended, even if `plan`
   alone would mend it. Its report shows only the promises that are broken today.
 - `plan` counts a category as changed only if its length or a weight that it uses changes, even that
   of a tier with no ads there. Any other keeps just the `weights` and `slots` that it had.

@@ -1,22 +1,22 @@
 # Featured listing exposure
 
-A classifieds site's featured strip draws ads by weight, one after another without repeats, so an ad
-with three times the weight gets less than three times the exposure. This command computes each ad's
-exact chances, lists the promises that are broken, and searches for weights that keep them, either
-for the whole site or for each category.
+This command tells a classifieds site whether its paid tiers really get the exposure that it promises,
+and finds weights that would give it to them.
 
-## Running it
+The site's featured strip draws ads by weight, one after another without repeats. So an ad with three
+times the weight usually gets less than three times the exposure, and a promise of "3x" can be false.
+You describe the site in a JSON file, and run one of three commands on it:
 
-    stet build
-    tmp/main check examples/site.json
-    tmp/main check examples/site.json --exact
-    tmp/main search examples/site.json --max 20
-    tmp/main plan examples/site.json --max 20
-    tmp/main plan examples/site.json --max 20 --first-ad
-    tmp/main plan examples/site.json --max 20 --json > planned.json
+- `check` computes each ad's exact chances, and lists the promises that are broken.
+- `search` looks for one set of weights that keeps every promise in every category.
+- `plan` finds each category its own weights, and shortens its strip if it has to.
 
-`check` shows every category, and then lists the broken promises:
+## Checking a site
 
+Build the program, and check the sample site, which has three tiers, four slots and two categories:
+
+    $ stet build
+    $ tmp/main check examples/site.json
     Autos: 4 of 4 slots filled
       tier    weight  ads   appears  exposure
       básico       1  120   1.6129%   0.9395%
@@ -25,55 +25,109 @@ for the whole site or for each category.
       BROKEN: plata gets 2.9756x the exposure of básico (3x promised)
       kept:   oro gets 21.8367x the exposure of básico (5x promised)
 
-**Appears** is one ad's chance of being on the strip. **Exposure** is its chance of being seen there,
-which counts each slot by its visibility. Decimals are rounded down, and `--exact` shows fractions.
+    Mascotas: 4 of 4 slots filled
+      tier    weight  ads    appears   exposure
+      básico       1   18   11.4351%    6.6215%
+      plata        3    3   31.3893%   18.6038%
+      oro          5    1  100.0000%  100.0000%
+      BROKEN: plata gets 2.8095x the exposure of básico (3x promised)
+      kept:   oro gets 15.1021x the exposure of básico (5x promised)
 
-`search` tries whole-number weights from `--min` (1 by default) to `--max`. It proposes the set that
-keeps every promise in every category with the least total change from today's. If there's none, it
-names the categories that can't be satisfied even alone. Those usually have too few ads: where every
-ad is always on the strip, little is left for a weight to change. It proposes only shared weights. A
-category's own weights stay fixed, even outside the range, and so does its length.
+    Broken promises (2 of 4):
+      Autos: plata gets 2.9756x the exposure of básico (3x promised)
+      Mascotas: plata gets 2.8095x the exposure of básico (3x promised)
+
+**Appears** is one ad's chance of being on the strip. **Exposure** is its chance of being seen there,
+which counts each slot by its visibility. Decimals are rounded down. With `--exact`, any of the three
+commands shows fractions instead. The file name `-` reads standard input.
+
+The exit code is 0 if the promises are kept, weights are found or every category has a plan, and 1 if
+not. It's 2 for bad input and 3 if the output couldn't be written. A closed pipe, as with `| head`,
+ends the program quietly with 141.
+
+## Finding weights for the whole site
+
+`search` tries whole-number weights from `--min` (1 by default) to `--max`. Of the sets that keep every
+promise in every category, it proposes the nearest, which has the least total change from today's. The
+`check` report by those weights follows, and is left out here.
+
+    $ tmp/main search examples/site.json --max 20
+    The nearest weights from 1 to 20 that keep every promise:
+      tier    today  proposed
+      básico      1         1
+      plata       3         4
+      oro         5         5
+    …
+
+It proposes only shared weights. A category's own weights stay fixed, even outside the range, and so
+does its length.
+
+If no set will do, it names the categories that can't be satisfied even alone. Those usually have too
+few ads: where every ad is always on the strip, little is left for a weight to change.
+
+**The nearest weights can give plata more exposure than oro,** since they only keep the promises that
+you list. Take the sample's tiers and promises on four open, fully visible slots, with Autos and a
+category of 10 básico ads and 1 plata. `search --max 50` proposes 1, 8 and 6, and in Autos a plata ad
+then gets 11.70% while an oro ad gets 8.88%. To prevent that, add a promise that oro gets 1x plata.
+
+## Planning each category
 
 `plan` takes each category alone. It picks the longest strip, from the category's present length down
 to `--min-slots` (1 by default), on which some weights from `--min` to `--max` keep all its promises.
-A strip that's already shorter than that is tried only as it is. It then picks the weights that are
-nearest to those that the category uses today. If nothing will do, the category stays as it is.
+A strip that's already shorter than `--min-slots` is tried only as it is. It then picks the weights that
+are nearest to those that the category uses today. The `check` report of the planned site follows.
 
-A tier is **paid** if it's the `tier` of any promise. A shorter strip won't do if a paid tier's ads have
-some exposure on the category's present strip and none on the shorter one. An unpaid tier may be hidden.
+    $ tmp/main plan examples/site.json --max 20
+    Categories to change: 2 of 2
+      Autos: 4 slots, básico 1, plata 4 (was 3), oro 5
+      Mascotas: 4 slots, básico 1, plata 4 (was 3), oro 5
+    …
 
-    Categories to change: 2 of 4
-      Autos: 3 slots, básico 1, plata 4 (was 3), oro 6 (was 5)
-      Botes: 1 slot (was 3), básico 1, plata 3, oro 5
-    Categories with no plan: 1 of 4
-      Arte
+With a narrower range, only shorter strips will do:
 
-The `check` report of the planned site follows, in fractions with `--exact`. If any category has no
-plan, the last line says so again:
+    $ tmp/main plan examples/site.json --max 3
+    Categories to change: 2 of 2
+      Autos: 2 slots (was 4), básico 1, plata 3, oro 3 (was 5)
+      Mascotas: 2 slots (was 4), básico 1, plata 3, oro 3 (was 5)
+    …
 
-    Categories with no plan: 1 of 4 (listed above)
+A plan never hides a **paid** tier, which is one that's the `tier` of any promise, even a promise that's
+only meant as a cap on another tier. So a shorter strip won't do if a paid tier's ads have some exposure
+on the category's present strip and none on the shorter one. An unpaid tier may be hidden.
 
-With `--json`, it prints only the planned site's file, and the list of categories with no plan goes to
-standard error. That file has each decimal to all its places, and leaves out ad counts of 0.
+If nothing will do, the category has no plan and stays as it is. The report lists it, and its last line
+says so again. Here the range is too narrow:
 
-A promise doesn't apply while one of its tiers has no ads, so the first sale there can break it. With
-`--first-ad`, a category's settings have to keep its promises and hide no paid tier, both today and
-after any one of its empty tiers gets one ad. If none do, it has no plan. The report and the JSON still
-have the real counts. It looks only one ad ahead, and only in tiers that have none. A second ad, first
-ads in two tiers, or one more in a tier that has some can still break a promise, so plan again when the
-counts change.
+    $ tmp/main plan examples/site.json --max 2
+    Categories to change: 0 of 2
+    Categories with no plan: 2 of 2
+      Autos
+      Mascotas
+    …
+    Categories with no plan: 2 of 2 (listed above)
+
+With `--json`, `plan` prints only the planned site's file, and the list of categories with no plan goes
+to standard error. That file has each decimal to all its places, and leaves out ad counts of 0.
+
+    $ tmp/main plan examples/site.json --max 20 --json > tmp/planned.json
+    $ tmp/main check tmp/planned.json
+    …
+    Every promise is kept.
 
 Planning never gives slots back, since a file can't say whether you or a plan shortened a strip. A
 category that was cut to 3 slots stays at 3 in the planned file, however many ads it gains. So keep
 the original file, and when the counts change, put the new counts in that and plan from it.
 
-The exit code is 0 if the promises are kept, weights are found or every category has a plan, and 1 if
-not. It's 2 for bad input and 3 if the output couldn't be written. A closed pipe, as with `| head`,
-ends it quietly with 141. The file name `-` reads standard input.
+A promise doesn't apply while one of its tiers has no ads, so the first sale there can break it. With
+`--first-ad`, a category's settings have to keep its promises and hide no paid tier, both today and
+after any one of its empty tiers gets one ad. If none do, it has no plan. The report and the JSON still
+have the real counts. The option looks only one ad ahead, and only in tiers that have none. A second ad,
+first ads in two tiers, or one more in a tier that has some can still break a promise, so plan again
+when the counts change.
 
 ## The site's file
 
-It's JSON, like [examples/site.json](examples/site.json), with four lists:
+The file is JSON, like [examples/site.json](examples/site.json), and has four lists:
 
 | List | Each item has |
 |-|-|
@@ -91,37 +145,32 @@ A category may have two more fields:
 Slots are drawn in the order that they're listed. A reserved slot draws among its tiers' ads, and is
 opened to all the others if those have run out.
 
-## Speed
+## Speed, and choosing a range
 
-The time depends on the tiers and slots, and hardly on the number of ads. With 4 tiers and 12 slots,
-checking 1,000 categories takes about 3 seconds. One category with 5 tiers and 40 slots takes about 5.
-Large weights make longer fractions: with weights such as 3001 and 5003, that one category takes
-over 6 minutes and 7 GB.
+Start with a small range, such as `--max 50`, and widen it if no weights will do. The time depends on
+the tiers and slots, and hardly on the number of ads. With 4 tiers and 12 slots, 1,000 categories take
+about 3 seconds to check, and a few times that to search or plan. `--first-ad` usually takes up to twice
+as long, but has taken 12 times as long at `--max 1000`, with promises that cap a tier.
 
-`search` rules out many sets at once, so the width of the range usually matters little. With 4 tiers,
-12 slots and 1,000 categories, 600 of them too small to satisfy, it takes about 2 seconds at
-`--max 30` or `--max 1000`. When it finds weights, it takes at least twice as long as `check`.
+The width of the range usually matters little. These cases are the limits, and the program prints
+nothing while it works on one:
 
-A promise that's only just out of reach is refused at once, at any `--max`. Where each tier is promised
-a multiple of the one below and that leaves no slack, the time grows with the digits of `--max`. On up
-to 12 slots, one such category with 3 tiers takes about 0.1 seconds at `--max 1000000`, and up to 4 at
-10^18. With 4 tiers it takes up to 4 seconds at `--max 1000000`, and with 5 up to 20 at `--max 5000`.
-
-The time still grows with the range itself in these cases, so start with a small one:
-
-- Two promises pin a multiple from both sides, as "oro 2x básico" and "básico 0.5x oro" do, and a third
-  tier's weight also moves it. With 3 tiers and 8 slots, one category takes 3 seconds at `--max 300`,
-  and four times as long each time that doubles. More tiers make it worse.
-- The only weights that will do are far from today's and barely keep the promises. The time then grows
+- **Each tier is promised a multiple of the one below, and that leaves no slack.** With 3 tiers on up to
+  12 slots, one such category often takes about 0.1 seconds at `--max 1000000` and up to 4 at 10^18, but
+  not always. Promise plata 1.5x básico and oro 3x plata, with weights 1, 3 and 5. Take 12 equally
+  visible slots, the first reserved for both plata and oro, and 33 básico ads, 2 plata and 1 oro. There
+  `plan` took 2 seconds at `--max 5000` and 18 at 20000, and hadn't finished after 100 seconds at 100000.
+  Other ladders have taken 4 seconds at `--max 1000000` with 4 tiers, and 20 at `--max 5000` with 5.
+- **Two promises pin a multiple from both sides,** as "oro 2x básico" and "básico 0.5x oro" do, and a
+  third tier's weight also moves it. With 3 tiers and 8 slots, one category takes 3 seconds at
+  `--max 300`, and four times as long each time that doubles. More tiers make it worse. With promises
+  that pin a multiple or contradict each other, 300 categories have taken 13 seconds at `--max 50`.
+- **The only weights that will do are far from today's, and barely keep the promises.** The time grows
   with how far they are. Finding 10, 23 and 46396 from 1, 3 and 5 took 2 seconds.
-- There are many tiers. With 8, and a category that has hardly more ads than slots, `--max 30` can take
-  over 4 minutes.
-
-`plan` runs that search for each category and length, on all cores. On four, 300 categories with 3
-tiers, 8 slots and `--max 50` take about 0.1 seconds. Promises that pin a multiple from both sides, or
-that just contradict each other, have taken up to 13. With 4 tiers and 12 slots, 1,000 busy categories
-take about 7 seconds. `--first-ad` usually takes up to about twice as long, though with `--max 1000` and
-promises that cap a tier it has taken 12 times as long.
+- **There are many tiers.** With 8, and a category that has hardly more ads than slots, `--max 30` can
+  take over 4 minutes.
+- **The strip is long and the weights are large.** Checking one category with 5 tiers and 40 slots takes
+  about 5 seconds, but over 6 minutes and 7 GB with weights such as 3001 and 5003.
 
 ## What's proved and what's tested
 
@@ -138,7 +187,7 @@ Two limits apply to all that follows:
 - The proofs cover the chances, verdicts and settings that the program works out. How it prints them
   is mostly only tested.
 
-Proved about the chances:
+These are proved about the chances:
 
 - Each ad's chance of appearing, and its exposure, are exactly those of drawing ads by weight, one
   after another, with each slot counted by its visibility.
@@ -149,7 +198,7 @@ Proved about the chances:
 - The chances of a category's ads add up to exactly the number of filled slots, which is the smaller
   of the number of slots and the number of ads.
 
-Proved about what `check` says:
+These are proved about what `check` says:
 
 - A promise is called kept just when buyers are seen and truly get at least the promised multiple,
   with no rounding.
@@ -158,7 +207,7 @@ Proved about what `check` says:
 - If a report's exit code is 0 or 1, all of its standard output was printed. It's 1 just when `check`
   finds a broken promise, `search` finds no weights, or `plan` finds a category with no plan.
 
-Proved about `search`:
+These are proved about `search`:
 
 - Proposed weights are in the range and keep every promise. That's because they're checked by the
   exact chances on every run, and the search can't skip that check.
@@ -167,7 +216,7 @@ Proved about `search`:
   today's. Ties go to the lower weight for the earlier tier.
 - The categories that it finds to be in the way are just those that can't be satisfied even alone.
 
-Proved about `plan`:
+These are proved about `plan`:
 
 - A category with a plan has every tier's weight in the range, and keeps every promise exactly.
 - With `--first-ad`, a plan also has to keep them when any one empty tier gets one ad. That doesn't
@@ -184,23 +233,25 @@ Proved about `plan`:
 - The report has the check of the planned site, with its real ad counts. It ends there if every
   category has a plan. If not, it ends with "(listed above)", and never with "Every promise is kept."
 
-Checked on every run:
+These are checked on every run:
 
 - The divisions that share out a chance leave no remainder. The proofs about chances rest on this, so
   a mistake there would stop the program and not give a wrong figure.
 - What `plan --json` prints reads back as exactly the planned site, so checking it gives the report
   that the plan showed.
 
-Only tested:
+These are only tested:
 
-- That a search or a plan finishes, and how soon.
+- A search or a plan finishes, and does so in good time.
 - The definition of the draw is the one that's meant. The program matches two models that share
   no code with it, one on small sites and one with up to 10 tiers or 40 slots.
-- Reading the file and the options.
-- That `search` prints the weights that it found, or the categories that are in the way.
-- The list of categories to change, with their new settings, and that only those get new fields in
+- The file and the options are read correctly.
+- `search` prints the weights that it found, or the categories that are in the way.
+- `plan` lists the categories to change, with their new settings, and only those get new fields in
   the JSON.
-- The counts in the last line of a plan that leaves categories out.
-- That the "no plan" part reaches standard error with `--json`.
-- The wording of each line, the tables and the lines under them, the multiples that are shown, and
-  rounding. The whole output of `check` is compared with a model's.
+- The last line of a plan that leaves categories out has the right counts.
+- The "no plan" part reaches standard error with `--json`.
+- Each line, table and multiple is worded and rounded correctly. The whole output of `check` is
+  compared with a model's.
+
+To run the proofs and all the tests, use `stet prove` and then `stet test --scripts`.
