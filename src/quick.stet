@@ -39,10 +39,10 @@ fn Estimator.step(self, terms: Terms) -> Nat {
 }
 
 // Says whether a ceiling is so near zero that rounding alone may have kept it from being below.
-// Each slot adds up to a step where its worth is rounded, and one where its average is. Bundling
-// adds less than `tiers` steps for each tier, as it miscounts that tier by one bundle in about
-// 2^63 / `tiers`, and values are about 2^60 steps apart at most. The last step is to spare.
-// estimate.tests measures this. It affects how soon the search ends, and never its answer.
+// In each slot, rounding its worth adds at most one step, and rounding its average adds another.
+// Bundling adds fewer than `tiers` steps for each tier, since it miscounts that tier by one bundle
+// in about 2^63 / `tiers`, and values are about 2^60 steps apart at most. One more step is to
+// spare. estimate.tests measures that bound. It affects how soon the search ends, never its answer.
 fn Estimator.is_in_doubt(self, ceiling: Int) -> Bool {
   tiers = @ads.size
   0 <= ceiling <= @layers.size * (2 + tiers * tiers) + 1
@@ -98,7 +98,7 @@ proof fn bundles_favor(count: Int, low: Int, high: Int, rise: Int, bundle: Int, 
 }
 
 // This stays apart from `precise_average`, since it has to bundle tickets to keep its sums in 128
-// bits. That one must never round them.
+// bits. Counting every ticket, as that does, takes big numbers, which are much slower.
 fn quick_average(picks: [Pick], values: [Int], region: Region) -> Int {
   require values.size == picks.size, region.ranges.size == picks.size
   spec counts = counts_of(picks)
